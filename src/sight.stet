@@ -76,12 +76,19 @@ pub fn sighting(piles: Piles, corner: Corner, feature: Feature) -> Sighting {
   if is_showing { :exactly(actual(piles, feature)) } else { :unseen }
 }
 
-pub fn Sighting.contradicts(self, remembered: Count) -> Bool {
+fn Sighting.contradicts(self, remembered: Count) -> Bool {
   match self {
     :unseen => false
     :exactly(count) => remembered != count
     :lower_than(limit) => remembered >= limit
   }
+}
+
+// Whether a look from this corner shows that a feature isn't as she remembers it.
+pub fn shows_change(piles: Piles, corner: Corner, feature: Feature, remembered: Count) -> Bool {
+  claim result == visibly_differs(piles, corner, feature, remembered)
+
+  sighting(piles, corner, feature).contradicts(remembered)
 }
 
 // The rest says what's visible in the README's terms, by the piles' numbers and without the
@@ -147,16 +154,6 @@ pub spec fn visibly_differs(
   feature.aspect is :height and not is_in_blind_corner(corner, id) and every front in 0..8 {
     if is_in_front(corner, front, id) { layers(piles[front]) <= remembered }
   }
-}
-
-pub proof fn sees_only_visible_differences(
-  piles: Piles,
-  corner: Corner,
-  feature: Feature,
-  remembered: Count,
-) {
-  claim sighting(piles, corner, feature).contradicts(remembered)
-    == visibly_differs(piles, corner, feature, remembered)
 }
 
 // Nothing that the monkey does in her blind corner changes what she sees.

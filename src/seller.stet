@@ -1,0 +1,172 @@
+// The seller: where she stands, what she remembers, and which corners she distrusts.
+import arrays
+import random { Rng }
+import ./layout { Corner, PileId, corner_of, pile_at }
+import ./pile { Count, Piles }
+import ./sight { Feature, all_features, is_in_view, is_visible, shows_change, sighting }
+import ./sight { true_count, visibly_differs }
+import ./stall { Stall }
+
+// How she remembers one pile. Each number is as she last saw it, from wherever she then stood.
+pub data Impression { height: Count, left: Count, right: Count, limes: Count }
+
+pub type Memory { pub readonly piles: [Impression; 8] }
+
+pub fn Memory.of(piles: Piles) -> Memory {
+  claim every feature: Feature { result.recall(feature) == true_count(piles, feature) }
+
+  Memory {
+    piles: arrays.map(piles, pile => Impression {
+      height: pile.height(),
+      left: pile.left,
+      right: pile.right,
+      limes: pile.limes,
+    }),
+  }
+}
+
+pub fn Memory.recall(self, feature: Feature) -> Count {
+  impression = @piles[feature.pile]
+  match feature.aspect {
+    :height => impression.height
+    :bunch(:left) => impression.left
+    :bunch(:right) => impression.right
+    :limes => impression.limes
+  }
+}
+
+fn Memory.note(edit self, feature: Feature, count: Count) {
+  edit impression = @piles[feature.pile]
+  match feature.aspect {
+    :height => impression.height = count
+    :bunch(:left) => impression.left = count
+    :bunch(:right) => impression.right = count
+    :limes => impression.limes = count
+  }
+}
+
+// Takes in what she sees of a feature. She supposes that a pile which has sunk out of sight is only
+// just out of sight.
+fn Memory.revise(edit self, piles: Piles, corner: Corner, feature: Feature) {
+  claim if is_visible(piles, corner, feature) { @recall(feature) == true_count(piles, feature) }
+  claim every other: Feature {
+    other == feature or @recall(other) == (old self).recall(other)
+  }
+
+  match sighting(piles, corner, feature) {
+    :unseen => {}
+    :exactly(count) => @note(feature, count)
+    :lower_than(limit) => @note(feature, min(@recall(feature), limit - 1))
+  }
+}
+
+// How many bananas she believes are on the stall.
+pub fn Memory.bananas(self) -> Int {
+  @piles.sum(pile => pile.left + pile.right + max(pile.height - pile.limes, 0))
+}
+
+pub type Seller {
+  pub readonly corner: Corner = :upper_left,
+  pub readonly memory: Memory,
+  // Every difference that she has noticed today.
+  pub readonly doubts: List<Feature> = [],
+}
+
+// She built the display, so she starts out knowing all of it.
+pub fn Seller.new(piles: Piles) -> Seller { Seller { memory: Memory.of(piles) } }
+
+// What she would notice if she turned round now.
+pub fn Seller.differences(self, piles: Piles) -> List<Feature> {
+  claim every feature: Feature {
+    result.has(feature) == visibly_differs(piles, @corner, feature, @memory.recall(feature))
+  }
+
+  prove every feature: Feature { all_features.has(feature) }
+  all_features.filter(feature => shows_change(piles, @corner, feature, @memory.recall(feature)))
+}
+
+// She compares the stall with her memory, and then remembers it as it looks now. Returns what she
+// noticed.
+pub fn Seller.look(edit self, piles: Piles) -> List<Feature> {
+  claim every feature: Feature {
+    result.has(feature) == visibly_differs(piles, @corner, feature, (old @memory).recall(feature))
+  }
+
+  claim @doubts == old @doubts + result and @corner == old @corner
+
+  // She never accuses the monkey over something that's as she remembers it.
+  claim every feature in result { true_count(piles, feature) != (old @memory).recall(feature) }
+
+  // She learns what's visible, and her memory of anything that she didn't notice stays as it was.
+  claim every feature: Feature {
+    if is_visible(piles, @corner, feature) { @memory.recall(feature) == true_count(piles, feature) }
+  }
+
+  claim every feature: Feature {
+    result.has(feature) or @memory.recall(feature) == (old @memory).recall(feature)
+  }
+
+  noticed = @differences(piles)
+  for at, feature in noticed {
+    invariant every other: Feature {
+      if not noticed[..at].has(other) {
+        @memory.recall(other) == (old @memory).recall(other)
+      } else if is_visible(piles, @corner, other) {
+        @memory.recall(other) == true_count(piles, other)
+      } else {
+        true
+      }
+    }
+
+    @memory.revise(piles, @corner, feature)
+  }
+
+  @doubts.extend(noticed)
+  noticed
+}
+
+pub fn Seller.suspicion(self, corner: Corner) -> Size {
+  @doubts.count(feature => corner_of(feature.pile) == corner)
+}
+
+// She draws her next corner from these, in which each corner is once, and twice more for each
+// doubt.
+pub fn Seller.lots(self) -> List<Corner> {
+  claim every corner: Corner {
+    result.count(lot => lot == corner) == 1 + 2 * @suspicion(corner)
+  }
+
+  suspects = @doubts.map(feature => corner_of(feature.pile))
+  Corner.all + suspects + suspects
+}
+
+pub fn Seller.walk(edit self, edit rng: Rng) {
+  lots = @lots()
+  @corner = lots[rng.below(lots.size)]
+}
+
+// Sells a banana from the nearest bunch in her corner that shows her one. Returns its pile, or none
+// if neither does.
+pub fn Seller.sell(edit self, edit stall: Stall) -> PileId? {
+  // A sale makes nothing look wrong that looked right.
+  claim every feature: Feature {
+    if (old @memory).recall(feature) == true_count(old stall.piles, feature) {
+      @memory.recall(feature) == true_count(stall.piles, feature)
+    }
+  }
+
+  claim stall.total == old stall.total
+
+  side = @corner.side
+  for depth in 0..2 {
+    id = pile_at(@corner.shelf, side, depth)
+    showing = stall.piles[id].bananas_in(:bunch(side))
+    if showing > 0 and is_in_view(stall.piles, @corner, id) {
+      stall.sell(id, side)
+      @memory.note(Feature { pile: id, aspect: :bunch(side) }, showing - 1)
+      return id
+    }
+  }
+
+  none
+}

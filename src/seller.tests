@@ -1,0 +1,53 @@
+import ./pile { Pile }
+
+fn morning() -> Stall { Stall.new([Pile.full(3); 8]) }
+
+fn standing_at(corner: Corner) -> Seller { Seller { corner, memory: Memory.of(morning().piles) } }
+
+test "a plucked bunch passes if its full side faces her, until she walks round" {
+  var stall = morning(), seller = standing_at(:upper_left)
+  stall.steal(1, :bunch(:left))
+  expect seller.differences(stall.piles) == [Feature { pile: 1, aspect: :bunch(:left) }]
+  stall.turn_bunch(1)
+  expect seller.look(stall.piles) == []
+  seller.corner = :upper_right
+  expect seller.look(stall.piles) == [Feature { pile: 1, aspect: :bunch(:right) }]
+}
+
+test "a pile that sinks out of sight is noticed, and a lime prevents that" {
+  var stall = morning()
+  seller = standing_at(:upper_left)
+  stall.steal(1, :heap)
+  expect seller.differences(stall.piles) == [Feature { pile: 1, aspect: :height }]
+  stall.fetch_lime()
+  stall.prop(1)
+  expect seller.differences(stall.piles) == []
+}
+
+test "she notices a difference only once" (piles: Piles, corner: Corner) {
+  var seller = standing_at(corner)
+  _ = seller.look(piles)
+  expect seller.look(piles) == []
+}
+
+test "she sells from the nearest bunch, then the next, and remembers doing so" {
+  var stall = morning(), seller = standing_at(:lower_right)
+  for id in [7, 7, 7, 6, 6, 6] { expect seller.sell(edit stall) is some(from) and from == id }
+  expect seller.sell(edit stall) is none
+  expect stall.sold == 6 and seller.look(stall.piles) == [] and seller.memory.bananas() == 66
+}
+
+test "she checks a suspicious corner more often" {
+  var stall = morning(), seller = standing_at(:upper_left), rng = random.new(1)
+  stall.steal(4, :bunch(:left))
+  stall.steal(5, :bunch(:left))
+  _ = seller.look(stall.piles)
+  var visits = [0; 4]
+  for _ in 0..8000 {
+    seller.walk(edit rng)
+    visits[Int(seller.corner)] += 1
+  }
+
+  // Two doubts give the bottom left five lots out of eight.
+  for at, expected in [1000, 1000, 5000, 1000] { expect (visits[at] - expected).abs() < 150 }
+}
