@@ -27,6 +27,8 @@ pub table Refusal | message: Str {
   no_banana       | "You have no banana to put back."
   no_lime         | "You have no lime. Fetch one from the crate."
   no_room         | "There's no room for it there."
+  no_pile         | "There's no pile here."
+  nothing_missing | "Nothing missing here!"
 }
 
 pub fn Stall.new(piles: Piles) -> Stall {

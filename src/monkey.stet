@@ -1,0 +1,96 @@
+// Where the monkey can stand, and what each of its tricks does to the stall.
+import ./layout { Corner, PileId, Shelf }
+import ./pile { Part, Piles }
+import ./seller { Seller }
+import ./sight { Feature, has_line_of_sight, is_in_view }
+import ./stall { Refusal, Stall }
+
+// Each shelf has two piles, then the scales or the crate of limes, and then two more piles.
+pub type Column = Int where 0 <= it <= 4
+
+pub data Spot { shelf: Shelf, column: Column }
+
+// The monkey drops from the awning onto the scales.
+pub const scales = Spot { shelf: :upper, column: 2 }
+pub const crate = Spot { shelf: :lower, column: 2 }
+
+pub type Direction = left | right | up | down
+pub type Trick = take_from(Part) | turn | lime | put_back
+
+pub fn Spot.of(id: PileId) -> Spot {
+  claim result.pile() == id
+
+  slot = id % 4
+  Spot { shelf: layout.shelf_of(id), column: if slot < 2 { slot } else { slot + 1 } }
+}
+
+pub fn Spot.pile(self) -> PileId? {
+  if @column == 2 { return none }
+  layout.pile_at(@shelf, :left, if @column < 2 { @column } else { @column - 1 })
+}
+
+// A step off the edge of the stall goes nowhere.
+pub fn Spot.step(self, direction: Direction) -> Spot {
+  match direction {
+    :left => Spot { ..self, column: max(@column - 1, 0) }
+    :right => Spot { ..self, column: min(@column + 1, 4) }
+    :up => Spot { ..self, shelf: :upper }
+    :down => Spot { ..self, shelf: :lower }
+  }
+}
+
+// The monkey can crouch at a pile that she can't see, but the scales and the crate are always in
+// her view.
+pub fn Spot.is_exposed(self, piles: Piles, corner: Corner) -> Bool {
+  claim result == is_in_sight(self, piles, corner)
+
+  id = @pile() else return true
+  is_in_view(piles, corner, id)
+}
+
+pub spec fn is_in_sight(spot: Spot, piles: Piles, corner: Corner) -> Bool {
+  if spot.pile() is some(id) { has_line_of_sight(piles, corner, id) } else { true }
+}
+
+pub fn perform(trick: Trick, spot: Spot, seller: Seller, edit stall: Stall) {
+  claim stall.total == old stall.total
+
+  id = spot.pile() else {
+    match trick {
+      :lime | :take_from(_) if spot == crate => stall.fetch_lime()
+      :put_back if spot == crate => stall.return_lime()
+      else => fail Refusal.no_pile
+    }
+
+    return
+  }
+
+  match trick {
+    :take_from(:heap) if stall.piles[id].loose == 0 => stall.pull_lime(id)
+    :take_from(part) => stall.steal(id, part)
+    :turn => stall.turn_bunch(id)
+    :lime => stall.prop(id)
+    :put_back => put_back(id, seller, edit stall)
+  }
+}
+
+// There's no time to choose, so a banana goes where she's likeliest to miss it.
+fn put_back(id: PileId, seller: Seller, edit stall: Stall) {
+  pile = stall.piles[id]
+  near = seller.corner.side
+  if is_short(seller, stall.piles, Feature { pile: id, aspect: :bunch(near) }) {
+    stall.put_back(id, :bunch(near))
+  } else if is_short(seller, stall.piles, Feature { pile: id, aspect: :height }) {
+    stall.put_back(id, :heap)
+  } else if pile.limes > 0 {
+    stall.replace_lime(id)
+  } else if is_short(seller, stall.piles, Feature { pile: id, aspect: :bunch(near.opposite()) }) {
+    stall.put_back(id, :bunch(near.opposite()))
+  } else {
+    fail Refusal.nothing_missing
+  }
+}
+
+fn is_short(seller: Seller, piles: Piles, feature: Feature) -> Bool {
+  sight.actual(piles, feature) < seller.memory.recall(feature)
+}

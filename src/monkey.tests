@@ -1,0 +1,56 @@
+import ./pile { Pile }
+
+const full: Piles = [Pile.full(3); 8]
+
+// The seller is at the top left.
+fn after_tricks(tricks: [(Spot, Trick)]) -> Stall {
+  var stall = Stall.new(full)
+  for (spot, trick) in tricks { perform(trick, spot, Seller.new(full), edit stall) }
+  stall
+}
+
+test "the monkey crosses the scales between the second pile and the third" {
+  expect Spot.of(1).step(:right) == scales and scales.step(:right) == Spot.of(2)
+  expect scales.step(:down) == crate and Spot.of(4).step(:up) == Spot.of(0)
+  expect Spot.of(0).step(:left) == Spot.of(0) and Spot.of(7).step(:right) == Spot.of(7)
+}
+
+test "limes come from the crate and go back to it" {
+  expect after_tricks([(crate, :lime), (crate, :take_from(:heap))]).limes_in_hand == 2
+  expect after_tricks([(crate, :lime), (crate, :put_back)]) == Stall.new(full)
+  expect after_tricks([(scales, :lime)]) fails :no_pile
+  expect after_tricks([(crate, :turn)]) fails :no_pile
+}
+
+test "scooping takes the bananas before the limes" {
+  at = Spot.of(5)
+  scoop = (at, Trick.take_from(:heap))
+  stall = after_tricks([(crate, :lime), scoop, (at, :lime), scoop, scoop])
+  expect stall.piles[5] == Pile { left: 3, right: 3, loose: 0, limes: 1 }
+  expect after_tricks([(crate, :lime), scoop, (at, :lime), scoop, scoop, scoop]).limes_in_hand == 1
+}
+
+test "bananas go back on her side first, then under the bunch, and then on the far side" {
+  at = Spot.of(1)
+  var stall = after_tricks([
+    (at, :take_from(:bunch(:right))),
+    (at, :take_from(:heap)),
+    (at, :take_from(:bunch(:left))),
+  ])
+  for (right, loose) in [(2, 2), (2, 3), (3, 3)] {
+    perform(:put_back, at, Seller.new(full), edit stall)
+    pile = stall.piles[1]
+    expect pile.left == 3 and pile.right == right and pile.loose == loose
+  }
+}
+
+test "a banana that's put back takes the place of a lime" {
+  at = Spot.of(1)
+  stall = after_tricks([(crate, :lime), (at, :take_from(:heap)), (at, :lime), (at, :put_back)])
+  expect stall.piles == full and stall.limes_in_hand == 1
+}
+
+expect after_tricks([
+  (Spot.of(1), :take_from(:heap)),
+  (Spot.of(2), :put_back),
+]) fails :nothing_missing
