@@ -1,0 +1,179 @@
+// One day at the market: a customer, a raid and a look, until closing time or the monkey is caught.
+import random { Rng }
+import ./customers { Customer }
+import ./layout { PileId }
+import ./monkey { Direction, Spot, Trick, is_in_sight, scales }
+import ./pile { Count, Pile, Piles, bananas_on }
+import ./seller { Memory, Seller }
+import ./sight { Feature, visibly_differs }
+import ./stall { Stall }
+
+// The doubt that gives the monkey away.
+pub const max_doubts = 5
+
+// The heights of a shelf's piles. Every pile can be seen from at least one end.
+const skylines: List<[Count; 4]> = [
+  [2, 3, 3, 2],
+  [2, 3, 3, 3],
+  [3, 3, 3, 2],
+  [2, 2, 3, 3],
+  [3, 3, 2, 2],
+]
+
+pub type Giveaway = monkey(Spot) | difference(Feature)
+
+// What came of a look. `expected` is her memory from just before it.
+pub data Verdict {
+  expected: Memory,
+  noticed: List<Feature> = [],
+  giveaway: Giveaway? = none,
+  recovered: Size = 0,
+}
+
+pub data Raid { customer: Customer, time_left: Duration, bought_from: PileId? }
+
+pub type Phase = watching(Verdict) | distracted(Raid)
+
+pub type Action = step(Direction) | trick(Trick) | dive
+
+pub type Day {
+  pub readonly stall: Stall,
+  pub readonly seller: Seller,
+  // Where the monkey is on the stall, or none under the awning.
+  pub readonly monkey: Spot? = none,
+  pub readonly phase: Phase,
+  pub readonly morning: Piles,
+  // The customers who are still to come.
+  pub readonly queue: List<Customer>,
+  rng: Rng,
+}
+  // The bananas that the stall accounts for are the ones that she set out in the morning.
+  claim @stall.total == bananas_on(@morning)
+  claim every method { @morning == old @morning }
+
+  // What gave the monkey away is there for her to see, for as long as it's marked.
+  claim if @phase is :watching(verdict) and verdict.giveaway is some(giveaway) {
+    match giveaway {
+      :monkey(spot) => @monkey == spot and is_in_sight(spot, @stall.piles, @seller.corner)
+      :difference(feature) =>
+        visibly_differs(@stall.piles, @seller.corner, feature, verdict.expected.recall(feature))
+    }
+  }
+
+  // Nothing on the stall moves while she's watching it.
+  claim every method {
+    if (old @phase) is :watching(_) and @phase is :watching(_) { @stall.piles == old @stall.piles }
+  }
+
+pub fn Day.new(seed: Int) -> Day {
+  var rng = random.new(seed)
+  upper = skylines[rng.below(skylines.size)]
+  lower = skylines[rng.below(skylines.size)]
+  var piles: Piles = [Pile.full(0); 8]
+  for slot in 0..4 {
+    piles[slot] = Pile.full(upper[slot])
+    piles[4 + slot] = Pile.full(lower[slot])
+  }
+
+  var queue: List<Customer> = copy Customer.all
+  rng.shuffle(edit queue)
+  seller = Seller.new(piles)
+  phase = Phase.watching(Verdict { expected: seller.memory })
+  Day { stall: Stall.new(piles), seller, phase, morning: piles, queue, rng }
+}
+
+pub fn Day.giveaway(self) -> Giveaway? {
+  if @phase is :watching(verdict) { verdict.giveaway } else { none }
+}
+
+pub fn Day.is_over(self) -> Bool {
+  @phase is :watching(verdict) and (verdict.giveaway is not none or @queue.is_empty())
+}
+
+pub fn Day.customers_so_far(self) -> Int { Customer.all.size - @queue.size }
+
+// She sells a banana from where she has just looked, and the customer draws her off to the corner
+// from which she'll look next.
+pub fn Day.call_customer(edit self) {
+  if @phase is :distracted(_) or @is_over() { return }
+  customer = @queue.remove(0)
+  bought_from = @seller.sell(edit @stall)
+  @seller.walk(edit @rng)
+  @monkey = none
+  @phase = :distracted(Raid { customer, time_left: customer.time, bought_from })
+}
+
+pub fn Day.act(edit self, action: Action) {
+  // The monkey can act only behind her back, and doing so takes no time off the clock.
+  claim if (old @phase) is :watching(_) { identical(self, old self) }
+  claim @phase == old @phase
+
+  if @phase is :watching(_) { return }
+  spot = @monkey else {
+    if action is :step(:down) { @monkey = scales }
+    return
+  }
+
+  match action {
+    :step(direction) => @monkey = spot.step(direction)
+    :trick(trick) => monkey.perform(trick, spot, @seller, edit @stall)
+    :dive => {
+      @stall.stash_bananas()
+      @monkey = none
+    }
+  }
+}
+
+pub fn Day.pass_time(edit self, time: Duration) {
+  // She looks when the clock runs out, and no sooner.
+  claim if (old @phase) is :distracted(raid) {
+    (@phase is :watching(_)) == (time >= raid.time_left)
+  }
+
+  claim if @phase is :distracted(now) {
+    (old @phase) is :distracted(before) and now.time_left == before.time_left - time
+  }
+
+  :distracted(raid) = @phase else return
+  if time < raid.time_left {
+    @phase = :distracted(Raid { ..raid, time_left: raid.time_left - time })
+  } else {
+    @turn_round()
+  }
+}
+
+fn Day.turn_round(edit self) {
+  // The verdict lists just what differed visibly from her memory.
+  claim @phase is :watching(verdict)
+    and verdict.expected == old @seller.memory
+    and every feature: Feature {
+      verdict.noticed.has(feature)
+        == visibly_differs(@stall.piles, @seller.corner, feature, verdict.expected.recall(feature))
+    }
+
+  // The monkey is caught just when she sees it, or when this look brings her doubts to the limit.
+  claim (@giveaway() is not none)
+    == (((old @monkey) is some(spot) and is_in_sight(spot, @stall.piles, @seller.corner))
+      or (@seller.doubts.size >= max_doubts and @seller.doubts.size > old @seller.doubts.size))
+
+  expected = @seller.memory
+  noticed = @seller.look(@stall.piles)
+  giveaway: Giveaway? = if @monkey is some(spot) and spot.is_exposed(@stall.piles, @seller.corner) {
+    :monkey(spot)
+  } else if @seller.doubts.size >= max_doubts {
+    most_glaring(noticed, expected, @stall.piles).map(feature => Giveaway.difference(feature))
+  } else {
+    none
+  }
+
+  // A monkey that she hasn't seen gets its bananas away afterward.
+  var recovered: Size = 0
+  if giveaway is none { @stall.stash_bananas() } else { recovered = @stall.confiscate() }
+  @phase = :watching(Verdict { expected, noticed, giveaway, recovered })
+}
+
+fn most_glaring(noticed: [Feature], expected: Memory, piles: Piles) -> Feature? {
+  claim if result is some(feature) { noticed.has(feature) } else { noticed.is_empty() }
+
+  noticed.max_by(feature => (sight.actual(piles, feature) - expected.recall(feature)).abs())
+}

@@ -1,0 +1,112 @@
+import ./layout { Corner }
+
+// A day whose first customer has drawn her to the top left.
+fn first_raid() -> Day {
+  var seed = 0
+  loop {
+    var day = Day.new(seed)
+    day.call_customer()
+    if day.seller.corner is :upper_left
+        and day.morning[..3].all(pile => pile.height() == 3)
+        and day.morning[4..7].all(pile => pile.height() == 3) {
+      return day
+    }
+
+    seed += 1
+  }
+}
+
+// Walks to a pile, does some tricks there and dives.
+fn Day.visit(edit self, id: PileId, tricks: [Trick]) {
+  @walk_to(id)
+  for trick in tricks { @act(:trick(trick)) }
+  @act(:dive)
+}
+
+fn Day.walk_to(edit self, id: PileId) {
+  goal = Spot.of(id)
+  @act(:step(:down))
+  if goal.shelf is :lower { @act(:step(:down)) }
+  while @monkey != goal {
+    @act(:step(if goal.column < 2 { :left } else { :right }))
+  }
+}
+
+const pluck = Trick.take_from(:bunch(:left))
+
+test "a monkey that stays under the awning is never suspected" (seed: Int) {
+  var day = Day.new(seed)
+  while not day.is_over() {
+    day.call_customer()
+    day.pass_time(1m)
+  }
+
+  expect day.customers_so_far() == 10 and day.giveaway() is none and day.seller.doubts.is_empty()
+  expect day.stall.sold >= 6 and day.stall.stash == 0
+}
+
+test "every pile can be seen from some corner in the morning" (seed: Int, id: PileId) {
+  expect Corner.all.any(corner => sight.is_in_view(Day.new(seed).morning, corner, id))
+}
+
+test "a well hidden theft goes unnoticed" {
+  var day = first_raid()
+  day.visit(1, [pluck, pluck, pluck, :turn])
+  day.pass_time(1m)
+  expect day.stall.stash == 3 and day.seller.doubts.is_empty()
+}
+
+test "a monkey in plain view is caught, and loses what it holds" {
+  var day = first_raid()
+  day.visit(6, [pluck, pluck, pluck])
+  day.walk_to(2)
+  day.act(:trick(:take_from(:bunch(:right))))
+  day.pass_time(1m)
+  expect day.giveaway() == :monkey(Spot.of(2)) and day.is_over()
+  expect day.stall.stash == 2 and day.stall.in_hand == 0
+}
+
+test "a monkey in her blind corner keeps still and gets away" {
+  var day = first_raid()
+  day.walk_to(7)
+  day.act(:trick(pluck))
+  day.pass_time(1m)
+  expect day.giveaway() is none and day.stall.stash == 1
+  day.call_customer()
+  expect day.monkey is none
+}
+
+test "the fifth doubt gives the monkey away, and the most glaring difference is marked" {
+  var day = first_raid()
+  for id in [0, 1, 4, 5] { day.visit(id, [pluck]) }
+  var careful = copy day
+  careful.pass_time(1m)
+  expect careful.seller.doubts.size == 4 and not careful.is_over()
+
+  day.visit(2, [pluck, pluck])
+  day.pass_time(1m)
+  expect day.giveaway() == :difference(Feature { pile: 2, aspect: :bunch(:left) })
+  before = day
+  day.call_customer()
+  expect day.phase == before.phase
+}
+
+type Event = act(Action) | wait(u8) | customer
+
+test "whatever happens, the bananas add up" (seed: Int, events: List<Event>) {
+  var day = Day.new(seed)
+  total = bananas_on(day.stall.piles)
+  day.call_customer()
+  day.act(:step(:down))
+  for event in events {
+    match event {
+      :act(action) => day.act(action) catch _ {}
+      :wait(tenths) => day.pass_time(100ms * tenths)
+      :customer => day.call_customer()
+    }
+
+    stall = day.stall
+    expect bananas_on(stall.piles) + stall.sold + stall.in_hand + stall.stash == total
+    expect day.seller.doubts.size < max_doubts or day.giveaway() is not none
+  }
+}
