@@ -7,9 +7,9 @@ import ./seller { Impression }
 import ./sight { Aspect }
 
 // Piles are small in the evening, when two stalls have to fit side by side.
-pub table Scale | finger_width: Size | banana: Str   | lime: Str {
-  large         | 2                  | "▝▙▄▄▄▄▄▄▄▟▘" | "▗▟███▙▖"
-  small         | 1                  | "▝▙▄▄▄▟▘"     | "▟█▙"
+pub table Scale | finger_width: Size | banana: Str | lime: Str {
+  large         | 2                  | "▀▆▄▄▄▄▄▆▀" | "▗▆█▆▖"
+  small         | 1                  | "▀▆▄▄▄▆▀"   | "▄█▄"
 }
 
 // The top and the bottom of one banana in a bunch.

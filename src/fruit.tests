@@ -22,13 +22,13 @@ const faked = Pile { left: 3, right: 1, loose: 1, limes: 2 }
 
 test "a pile shows its bunch, the gaps in it, and its limes under its bananas" {
   expect rows(drawn(faked, :large))
-    == ["▗▛▗▛▗▛█▜▖╮ ╮", "▝▙▝▙▝▙ ▟▘╯ ╯", "▝▙▄▄▄▄▄▄▄▟▘", "▗▟███▙▖", "▗▟███▙▖"]
-  expect rows(drawn(faked, :small)) == ["▟▟▟█▙╮╮", "▜▜▜ ▛╯╯", "▝▙▄▄▄▟▘", "▟█▙", "▟█▙"]
+    == ["▗▛▗▛▗▛█▜▖╮ ╮", "▝▙▝▙▝▙ ▟▘╯ ╯", "▀▆▄▄▄▄▄▆▀", "▗▆█▆▖", "▗▆█▆▖"]
+  expect rows(drawn(faked, :small)) == ["▟▟▟█▙╮╮", "▜▜▜ ▛╯╯", "▀▆▄▄▄▆▀", "▄█▄", "▄█▄"]
 }
 
 test "a mark covers just the part that differs" {
   expect on_red(drawn(faked, :small, [:bunch(:right)])) == ["▙╮╮", "▛╯╯", "", "", ""]
-  expect on_red(drawn(faked, :small, [:limes])) == ["", "", "", "▟█▙", "▟█▙"]
+  expect on_red(drawn(faked, :small, [:limes])) == ["", "", "", "▄█▄", "▄█▄"]
 }
 
 test "a mark always shows, however little is left of the pile" (pile: Pile, aspect: Aspect) {

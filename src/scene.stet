@@ -1,0 +1,191 @@
+// Draws the stall, with the awning above it and the seller and the monkey at it.
+import extra/tui { Color, Frame }
+import ./day { Day }
+import ./fruit { Portrait, top_row }
+import ./layout { Corner, PileId, Shelf, Side, pile_count }
+import ./monkey { Spot, crate, scales }
+import ./paint { centered, chalk, faint, fill, fur, green, ink, lit, night, red, wood, yellow }
+import ./seller { Memory }
+import ./sight { is_in_view }
+import ./stall { Stall, limes_in_a_crate }
+
+const scarf = Color.numbered(170)
+const skin = Color.numbered(223)
+const dress = Color.numbered(68)
+
+const stall_left = 8
+const stall_width = 63
+const pile_width = 13
+const middles = [14, 28, 39, 50, 64]
+
+// The rows above a shelf's plank: the tallest pile, and the monkey on top of it.
+const headroom = 7
+
+// She starts to turn round when this much time is left.
+pub const warning_time = 2s
+
+fn floor_of(shelf: Shelf) -> Int {
+  if shelf is :upper { 10 } else { 18 }
+}
+
+pub fn draw(edit frame: Frame, today: Day) {
+  draw_awning(edit frame)
+  for shelf in Shelf.all {
+    frame.put(stall_left, floor_of(shelf), " ".repeat(stall_width), ink(chalk, wood))
+  }
+
+  draw_scales_and_crate(edit frame, today.stall)
+  for id in 0..pile_count { draw_pile(edit frame, today, id) }
+  draw_seller(edit frame, today)
+  draw_monkey(edit frame, today)
+}
+
+fn draw_awning(edit frame: Frame) {
+  for stripe in 0..9 {
+    style = ink(if stripe % 2 == 0 { Color.numbered(160) } else { chalk })
+    frame.put(stall_left + 7 * stripe, 1, "███████", style)
+    frame.put(stall_left + 7 * stripe, 2, "▝▀▀▀▀▀▘", style)
+  }
+}
+
+fn draw_scales_and_crate(edit frame: Frame, stall: Stall) {
+  middle = middles[scales.column]
+  for row, text in ["╭──┬──╮", "▀▀ │ ▀▀", " ▄███▄ "] {
+    centered(edit frame, middle, floor_of(scales.shelf) - 3 + row, text, ink(faint))
+  }
+
+  floor = floor_of(crate.shelf)
+  for row in 1..=3 {
+    centered(edit frame, middle, floor - row, "▐     ▌", ink(wood))
+  }
+
+  for lime in 0..min(stall.limes_in_crate, limes_in_a_crate) {
+    frame.put(middle - 2 + lime % 3 * 2, floor - 1 - lime / 3, "●", ink(green))
+  }
+
+  centered(edit frame, middle, floor, "limes", ink(chalk, wood))
+}
+
+// The memory that the stall is being held against: hers now, or as it was when she turned round.
+fn expectation(today: Day) -> Memory {
+  match today.phase {
+    :distracted(_) => today.seller.memory
+    :watching(verdict) => verdict.expected
+  }
+}
+
+// What she can see from her corner is lit, and the rest is in shadow.
+fn backdrop(today: Day, spot: Spot) -> Color {
+  id = spot.pile() else return night
+  if is_in_view(today.stall.piles, today.seller.corner, id) { lit } else { night }
+}
+
+fn draw_pile(edit frame: Frame, today: Day, id: PileId) {
+  spot = Spot.of(id)
+  middle = middles[spot.column]
+  floor = floor_of(spot.shelf)
+  background = backdrop(today, spot)
+  is_seen = is_in_view(today.stall.piles, today.seller.corner, id)
+  fill(edit frame, middle - pile_width / 2, floor - headroom, pile_width, headroom, background)
+  portrait = Portrait {
+    pile: today.stall.piles[id],
+    remembered: expectation(today).piles[id],
+    scale: :large,
+    background,
+    lit_sides: if is_seen { [today.seller.corner.side] } else { [] },
+  }
+
+  portrait.draw(edit frame, middle, floor)
+  if not is_seen {
+    centered(edit frame, middle, floor, "out of sight", ink(chalk, wood))
+  }
+}
+
+type Pose = chatting | turning | looking | shouting
+
+fn pose(today: Day) -> Pose {
+  match today.phase {
+    :distracted(raid) => if raid.time_left > warning_time { :chatting } else { :turning }
+    :watching(verdict) => if verdict.giveaway is none { :looking } else { :shouting }
+  }
+}
+
+// Her face, and the column where it starts. The rest of her head is scarf.
+table face(pose: Pose, end: Side) -> (Str, Int) {
+  :chatting | :left  => ("-", -2)
+  :chatting | :right => ("-", 2)
+  :turning  | :left  => ("o_o", -2)
+  :turning  | :right => ("o_o", 0)
+  :looking  | :left  => ("ò_ó>", -1)
+  :looking  | :right => ("<ò_ó", -2)
+  :shouting | _      => (" Ò0Ó ", -2)
+}
+
+fn middle_of(corner: Corner) -> Int {
+  if corner.side is :left { 3 } else { 75 }
+}
+
+fn draw_seller(edit frame: Frame, today: Day) {
+  corner = today.seller.corner
+  middle = middle_of(corner)
+  top = floor_of(corner.shelf) - headroom
+  now = pose(today)
+  if today.phase is :distracted(raid) and now is :chatting {
+    is_mouth_open = raid.time_left.ms() / 300 % 2 == 0
+    centered(edit frame, middle, top, if is_mouth_open { "('o')" } else { "('-')" }, ink(chalk))
+    centered(edit frame, middle, top + 1, if is_mouth_open { "blah" } else { "" }, ink(faint))
+  } else if now is :turning | :shouting {
+    centered(edit frame, middle, top + 1, if now is :turning { "hm?" } else { "THIEF!" }, ink(red))
+  }
+
+  for row, text in ["▗▄▄▄▖", "█████"] {
+    centered(edit frame, middle, top + 2 + row, text, ink(scarf))
+  }
+
+  (features, offset) = face(now, corner.side)
+  frame.put(
+    middle + offset,
+    top + 3,
+    features,
+    ink(night, if now is :shouting { red } else { skin }),
+  )
+  for row, text in ["▗▟███▙▖", "▘▐███▌▝", " ▟███▙ "] {
+    centered(edit frame, middle, top + 4 + row, text, ink(dress))
+  }
+}
+
+fn draw_monkey(edit frame: Frame, today: Day) {
+  spot = today.monkey else {
+    draw_head(edit frame, middles[scales.column], 2, "o.o", night)
+    return
+  }
+
+  floor = floor_of(spot.shelf)
+  row = (if spot.pile() is some(id) { top_row(today.stall.piles[id], floor) } else { floor - 3 })
+    - 2
+  middle = middles[spot.column]
+  background = backdrop(today, spot)
+  eyes = match pose(today) {
+    :chatting => "^.^"
+    :turning | :shouting => "O.O"
+    :looking => "-.-"
+  }
+
+  draw_head(edit frame, middle, row, eyes, background)
+  centered(edit frame, middle, row + 1, "▞█▚", ink(fur, background))
+  for paw, offset in [-2, 2, -3, 3] {
+    (text, color) = held(today.stall, paw)
+    frame.put(middle + offset, row + 1, text, ink(color, background, bold: true))
+  }
+}
+
+fn draw_head(edit frame: Frame, middle: Int, row: Int, eyes: Str, background: Color) {
+  centered(edit frame, middle, row, "@   @", ink(fur, background, bold: true))
+  centered(edit frame, middle, row, eyes, ink(night, fur, bold: true))
+}
+
+// What's in one of the monkey's paws.
+pub fn held(stall: Stall, paw: Int) -> (Text, Color) {
+  if paw < stall.in_hand { return (")", yellow) }
+  if paw < stall.in_hand + stall.limes_in_hand { ("●", green) } else { ("·", faint) }
+}
