@@ -1,13 +1,16 @@
 // Draws the stall, with the awning above it and the seller and the monkey at it.
 import extra/tui { Color, Frame }
-import ./day { Day }
+import ./day { Day, Giveaway }
 import ./fruit { Portrait, top_row }
 import ./layout { Corner, PileId, Shelf, Side, pile_count }
 import ./monkey { Spot, crate, scales }
-import ./paint { centered, chalk, faint, fill, fur, green, ink, lit, night, red, wood, yellow }
+import ./paint {
+  alarm, centered, chalk, faint, fill, fur, green, ink, lit, night, red, wood, yellow,
+}
 import ./seller { Memory }
-import ./sight { is_in_view }
+import ./sight { Feature, is_in_view }
 import ./stall { Stall, limes_in_a_crate }
+import ./words
 
 const scarf = Color.numbered(170)
 const skin = Color.numbered(223)
@@ -35,9 +38,38 @@ pub fn draw(edit frame: Frame, today: Day) {
   }
 
   draw_scales_and_crate(edit frame, today.stall)
-  for id in 0..pile_count { draw_pile(edit frame, today, id) }
+  marks = marked(today)
+  for id in 0..pile_count {
+    draw_pile(edit frame, today, id, marks.filter(feature => feature.pile == id))
+  }
+
+  for corner in Corner.all { draw_odds(edit frame, today, corner) }
   draw_seller(edit frame, today)
   draw_monkey(edit frame, today)
+  if today.giveaway() is some(giveaway) { point_at(edit frame, giveaway) }
+}
+
+// What's drawn on red: what she would notice if she turned round now, or what she did notice, or
+// the one difference that gave the monkey away.
+fn marked(today: Day) -> List<Feature> {
+  claim if today.giveaway() is some(:difference(feature)) { result == [feature] }
+
+  :watching(verdict) = today.phase else return today.seller.differences(today.stall.piles)
+  match verdict.giveaway {
+    some(:difference(feature)) => [feature]
+    some(:monkey(_)) => []
+    none => verdict.noticed
+  }
+}
+
+fn point_at(edit frame: Frame, giveaway: Giveaway) {
+  spot = match giveaway {
+    :monkey(spot) => spot
+    :difference(feature) => Spot.of(feature.pile)
+  }
+
+  style = ink(night, red, bold: true)
+  centered(edit frame, middles[spot.column], floor_of(spot.shelf), "▲▲ THIS! ▲▲", style)
 }
 
 fn draw_awning(edit frame: Frame) {
@@ -80,7 +112,7 @@ fn backdrop(today: Day, spot: Spot) -> Color {
   if is_in_view(today.stall.piles, today.seller.corner, id) { lit } else { night }
 }
 
-fn draw_pile(edit frame: Frame, today: Day, id: PileId) {
+fn draw_pile(edit frame: Frame, today: Day, id: PileId, marks: [Feature]) {
   spot = Spot.of(id)
   middle = middles[spot.column]
   floor = floor_of(spot.shelf)
@@ -93,12 +125,29 @@ fn draw_pile(edit frame: Frame, today: Day, id: PileId) {
     scale: :large,
     background,
     lit_sides: if is_seen { [today.seller.corner.side] } else { [] },
+    marked: marks.map(feature => feature.aspect),
   }
 
   portrait.draw(edit frame, middle, floor)
-  if not is_seen {
-    centered(edit frame, middle, floor, "out of sight", ink(chalk, wood))
+  changes = marks.map(feature => words.change_in(feature, today.stall.piles, expectation(today)))
+  if not changes.is_empty() {
+    labels = changes.first_items(2).map(change => Text(words.label(change))).join(",")
+    centered(edit frame, middle, floor, " {labels}! ", ink(chalk, alarm, bold: true))
+  } else if not is_seen {
+    has_sunk = portrait.pile.height() < portrait.remembered.height
+    label = if has_sunk { "sunk, unseen" } else { "out of sight" }
+    centered(edit frame, middle, floor, label, ink(chalk, wood))
   }
+}
+
+// The chance that she'll go to this corner next.
+fn draw_odds(edit frame: Frame, today: Day, corner: Corner) {
+  lots = today.seller.lots()
+  percent = (100 * lots.count(lot => lot == corner) + lots.size / 2) / lots.size
+  is_suspicious = today.seller.suspicion(corner) > 0
+  text = "{if is_suspicious { "? " } else { "" }}{percent}%"
+  style = ink(if is_suspicious { red } else { faint })
+  centered(edit frame, middle_of(corner), floor_of(corner.shelf), text, style)
 }
 
 type Pose = chatting | turning | looking | shouting
@@ -164,7 +213,7 @@ fn draw_monkey(edit frame: Frame, today: Day) {
   row = (if spot.pile() is some(id) { top_row(today.stall.piles[id], floor) } else { floor - 3 })
     - 2
   middle = middles[spot.column]
-  background = backdrop(today, spot)
+  background = if today.giveaway() is some(:monkey(_)) { alarm } else { backdrop(today, spot) }
   eyes = match pose(today) {
     :chatting => "^.^"
     :turning | :shouting => "O.O"

@@ -5,6 +5,7 @@ import ./app { App }
 import ./day { Action }
 import ./paint { fill, night, screen_columns, screen_rows }
 import ./scene
+import ./status
 
 const tick = 100ms
 
@@ -47,5 +48,6 @@ pub fn show(edit app: App) {
 fn screen(app: App) -> Frame {
   var frame = paint.blank_screen()
   scene.draw(edit frame, app.today)
+  status.draw(edit frame, app.today, app.refusal)
   frame
 }

@@ -77,3 +77,71 @@ test "Esc quits, and q doesn't" {
   player.press("\x1b")
   expect player.session.has_quit()
 }
+
+fn Player.finish_raid(edit self) { @wait(@time_left()) }
+
+// The text that's drawn on red, row by row.
+fn Player.marks(edit self) -> List<Text> {
+  frame = @session.render((edit provider) => with ui.View = edit provider { show(edit @app) })
+  frame.runs()
+    .map(
+      runs => runs.filter(run => run.style.background == paint.alarm).map(run => run.text).join("")
+    )
+    .filter(text => not text.is_empty())
+}
+
+// The column in the middle of the pointer at the giveaway, and its row.
+fn pointer(screen: Str) -> (Int, Int)? {
+  for row, text in screen.lines() {
+    if text.cut_text("THIS!") is (before, some(_)) { return (before.char_count() + 2, row) }
+  }
+
+  none
+}
+
+test "what she would notice is red until it's hidden" {
+  var player = raiding()
+  player.press("{down}{left}a")
+  expect player.marks() == [" ╭▗▛▗▛", " ╰▝▙▝▙", " gap! "]
+  player.press("w")
+  expect player.marks() == [] and player.screen().contains("It all looks right from the top left.")
+  player.press(" ")
+  player.finish_raid()
+  expect player.screen().contains("Nothing missing here.")
+  expect player.screen().contains("Stash 1  In hand 0  Stall 68  Sold 1")
+}
+
+test "a difference that she notices is a doubt, and raises the odds of its corner" {
+  var player = raiding()
+  player.press("{down}{right}s ")
+  player.finish_raid()
+  screen = player.screen()
+  expect screen.contains("the inner top right pile has sunk.") and screen.contains("Doubts ?····")
+  expect screen.lines()[10].trim().ends_with("? 50%") and screen.count("17%") == 3
+  expect pointer(screen) is none
+}
+
+test "only the difference that gave the monkey away is marked" {
+  var player = raiding()
+  player.press("{down}{right}a{left}{left}a{left}a{down}a {down}{down}{left}aa ")
+  player.finish_raid()
+  expect player.screen().contains("the inner bottom left pile showed 3 bananas, and now shows 1.")
+  expect pointer(player.screen()) == (28, 18)
+  expect player.marks() == [" ╭ ╭▗▛", " ╰ ╰▝▙"]
+}
+
+test "a monkey that's seen is marked itself" {
+  var player = raiding()
+  player.press(down)
+  player.finish_raid()
+  expect player.screen().contains("a monkey, in plain view")
+    and pointer(player.screen()) == (39, 10)
+}
+
+test "a key that's refused says why" {
+  var player = raiding()
+  player.press("{down}{left}e")
+  expect player.screen().contains("You have no lime.")
+  player.press(right)
+  expect not player.screen().contains("You have no lime.")
+}

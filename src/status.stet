@@ -1,0 +1,135 @@
+// The lines around the stall: the count of bananas, the clock, the story so far and the keys.
+import extra/tui { Frame, Style }
+import ./customers { Customer }
+import ./day { Day, Raid, Verdict, max_doubts }
+import ./paint { chalk, faint, fill, green, ink, line, lit, red, screen_columns, yellow }
+import ./pile { bananas_on }
+import ./scene { warning_time }
+import ./stall { Refusal }
+import ./words
+
+// The clock's bar loses this many cells each second.
+const cells_per_second = 6
+
+pub fn draw(edit frame: Frame, today: Day, refusal: Refusal?) {
+  draw_counts(edit frame, today)
+  match today.phase {
+    :distracted(raid) => draw_raid(edit frame, today, raid, refusal)
+    :watching(verdict) => draw_verdict(edit frame, today, verdict)
+  }
+
+  draw_keys(edit frame, 22, [
+    ("←↑↓→", "move"),
+    ("A D", "pluck left, right"),
+    ("S", "scoop under"),
+    ("W", "turn the bunch"),
+  ])
+  draw_keys(edit frame, 23, [
+    ("Space", "dive and stash"),
+    ("E", "fetch or prop a lime"),
+    ("R", "put back"),
+    ("Esc", "quit"),
+  ])
+}
+
+pub fn draw_keys(edit frame: Frame, row: Int, keys: [(Str, Str)]) {
+  fill(edit frame, 0, row, screen_columns, 1, lit)
+  var pieces = List<(Text, Style)>()
+  for (key, meaning) in keys {
+    pieces.push((key, ink(yellow, lit, bold: true)))
+    pieces.push((" {meaning}   ", ink(chalk, lit)))
+  }
+
+  line(edit frame, 1, row, pieces)
+}
+
+fn draw_counts(edit frame: Frame, today: Day) {
+  stall = today.stall
+  doubts = min(today.seller.doubts.size, max_doubts)
+  line(edit frame, 1, 0, [
+    ("Stash {stall.stash}", ink(yellow, bold: true)),
+    ("  In hand {stall.in_hand}", ink(yellow)),
+    ("  Stall {bananas_on(stall.piles)}  Sold {stall.sold}", ink(faint)),
+  ])
+  line(edit frame, 48, 0, [
+    ("Customer {today.customers_so_far()}/{Customer.all.size}".pad_end(16), ink(chalk)),
+    ("Doubts ", ink(chalk)),
+    ("?".repeat(doubts), ink(red, bold: true)),
+    ("·".repeat(max_doubts - doubts), ink(faint)),
+  ])
+}
+
+fn draw_raid(edit frame: Frame, today: Day, raid: Raid, refusal: Refusal?) {
+  is_late = raid.time_left <= warning_time
+  cells = max(raid.time_left.ms() * cells_per_second, 0).ceil_div(1000)
+  line(edit frame, 1, 19, [
+    ("{raid.time_left.float_seconds().to_fixed(1)}s".pad_start(5) + "  ", ink(chalk, bold: true)),
+    ("■".repeat(cells), ink(if is_late { red } else { green })),
+  ])
+  line(edit frame, 1, 20, [
+    ("{raid.customer.title}: ", ink(faint)),
+    ("\"{raid.customer.remark}\"", ink(chalk)),
+  ])
+
+  if is_late and today.monkey is not none {
+    frame.put(1, 21, "She's turning round! Space dives under the awning!", ink(red, bold: true))
+  } else if refusal is some(reason) {
+    frame.put(1, 21, reason.message, ink(red))
+  } else {
+    frame.put(1, 21, advice(today, raid), ink(yellow))
+  }
+}
+
+fn advice(today: Day, raid: Raid) -> Text {
+  if not today.seller.differences(today.stall.piles).is_empty() {
+    "She'll notice what's in red. Turn it, prop it or put something back."
+  } else if today.monkey is not none {
+    "It all looks right from the {today.seller.corner.title}."
+  } else if raid.bought_from is some(id) {
+    "She has sold one from {words.pile_name(id)}. ↓ drops onto the stall."
+  } else {
+    "↓ drops onto the stall."
+  }
+}
+
+fn draw_verdict(edit frame: Frame, today: Day, verdict: Verdict) {
+  (headline, detail) = story(today, verdict)
+  color = if verdict.giveaway is none and verdict.noticed.is_empty() { green } else { red }
+  frame.put(1, 19, headline, ink(color, bold: true))
+  frame.put(1, 20, detail, ink(chalk))
+  prompt = if today.is_over() { "Enter ends the day." } else { "Enter brings the next customer." }
+  frame.put(1, 21, prompt, ink(yellow))
+}
+
+fn story(today: Day, verdict: Verdict) -> (Text, Text) {
+  piles = today.stall.piles
+  corner = today.seller.corner.title
+  if verdict.giveaway is some(giveaway) {
+    return (
+      "\"THIEF!\" This is what gave you away:",
+      match giveaway {
+        :monkey(_) => "a monkey, in plain view from the {corner}."
+        :difference(feature) => "{words.describe(feature, piles, verdict.expected)}."
+      },
+    )
+  }
+
+  if verdict.noticed.first() is some(feature) {
+    count = verdict.noticed.size.with_noun("difference", "differences")
+    headline = "\"Hm. That's odd.\" She notices {count}, and will be back to check:"
+    return (headline, "{words.describe(feature, piles, verdict.expected)}.")
+  }
+
+  if today.customers_so_far() == 0 {
+    return ("The market opens.", "She takes a long, proud look at every banana.")
+  }
+
+  (
+    "\"Nothing missing here.\"",
+    if today.monkey is none {
+      "From the {corner}, it's all just as she remembers."
+    } else {
+      "You keep very, very still, and she can't see you from the {corner}."
+    },
+  )
+}

@@ -1,0 +1,44 @@
+// How the game puts a difference into words.
+import ./layout { PileId, corner_of, depth_of }
+import ./pile { Piles }
+import ./seller { Memory }
+import ./sight { Feature, actual }
+
+pub type Change = gap | extra | sunk | grown | limes | fewer_limes
+
+pub fn change_in(feature: Feature, piles: Piles, memory: Memory) -> Change {
+  is_less = actual(piles, feature) < memory.recall(feature)
+  match feature.aspect {
+    :bunch(_) => if is_less { :gap } else { :extra }
+    :height => if is_less { :sunk } else { :grown }
+    :limes => if is_less { :fewer_limes } else { :limes }
+  }
+}
+
+// These are short, so that two fit on the plank under a pile.
+pub table label(change: Change) -> Str {
+  :gap         => "gap"
+  :extra       => "extra"
+  :sunk        => "sunk"
+  :grown       => "tall"
+  :limes       => "lime"
+  :fewer_limes => "lime"
+}
+
+pub fn pile_name(id: PileId) -> Text {
+  corner = corner_of(id)
+  "the {if depth_of(id, corner.side) == 0 { "outer" } else { "inner" }} {corner.title} pile"
+}
+
+pub fn describe(feature: Feature, piles: Piles, memory: Memory) -> Text {
+  name = pile_name(feature.pile)
+  now = actual(piles, feature)
+  before = memory.recall(feature)
+  match change_in(feature, piles, memory) {
+    :gap | :extra => "{name} showed {before.with_noun("banana", "bananas")}, and now shows {now}"
+    :sunk => "{name} has sunk"
+    :grown => "{name} has grown"
+    :limes => "there's green under {name}"
+    :fewer_limes => "a lime has gone from under {name}"
+  }
+}

@@ -1,0 +1,20 @@
+import ./pile { Pile }
+import ./sight { Aspect }
+
+fn described(before: Pile, after: Pile, aspect: Aspect) -> Text {
+  describe(Feature { pile: 6, aspect }, [after; 8], Memory.of([before; 8]))
+}
+
+test "each kind of difference has its words" {
+  full = Pile.full(3)
+  faked = Pile { left: 1, right: 3, loose: 1, limes: 1 }
+  name = "the inner bottom right pile"
+  expect described(full, faked, :bunch(:left)) == "{name} showed 3 bananas, and now shows 1"
+  expect described(faked, full, :bunch(:left)) == "{name} showed 1 banana, and now shows 3"
+  expect described(full, faked, :height) == "{name} has sunk"
+  expect described(faked, full, :height) == "{name} has grown"
+  expect described(full, faked, :limes) == "there's green under {name}"
+  expect described(faked, full, :limes) == "a lime has gone from under {name}"
+}
+
+expect pile_name(0) == "the outer top left pile"
