@@ -1,14 +1,22 @@
-// The state of the interface around a day. This module knows nothing about the screen.
+// The state of the interface around a day. This module knows nothing about drawing.
 import ./day { Action, Day }
 import ./stall { Refusal }
 
+// The evening shows one page of the day's album.
+pub type Screen = market | evening(page: Size)
+
 pub type App {
+  // The day's number, which decides its stall and its customers.
+  pub readonly seed: u32,
   pub readonly today: Day,
+  pub readonly screen: Screen = :market,
   // Why the last key did nothing.
   pub readonly refusal: Refusal? = none,
+  // Whether the album's pages are turning by themselves.
+  pub readonly is_replaying: Bool = false,
 }
 
-pub fn App.new(seed: Int) -> App { App { today: Day.new(seed) } }
+pub fn App.new(seed: u32) -> App { App { seed, today: Day.new(seed) } }
 
 pub fn App.act(edit self, action: Action) {
   @refusal = none
@@ -17,8 +25,30 @@ pub fn App.act(edit self, action: Action) {
 
 pub fn App.pass_time(edit self, time: Duration) { @today.pass_time(time) }
 
-// What Enter does.
+// What Enter does. It doesn't leave the evening, so that one press too many can't lose the picture.
 pub fn App.go_on(edit self) {
   @refusal = none
-  @today.call_customer()
+  match @screen {
+    :market if @today.is_over() => (@screen, @is_replaying) = (:evening(0), true)
+    :market => @today.call_customer()
+    :evening(_) => {}
+  }
 }
+
+// Returns false if the album has no such page.
+fn App.move_in_album(edit self, pages: Int) -> Bool {
+  :evening(page) = @screen else return false
+  if not 0 <= page + pages < @today.album.size { return false }
+  @screen = :evening(page + pages)
+  true
+}
+
+pub fn App.turn_page(edit self, pages: Int) {
+  @is_replaying = false
+  _ = @move_in_album(pages)
+}
+
+pub fn App.replay_next_page(edit self) { @is_replaying = @move_in_album(1) }
+
+// Day 0 follows the last day that has a number.
+pub fn App.start_next_day(edit self) { self = App.new(@seed +% 1) }

@@ -34,6 +34,9 @@ pub data Raid { customer: Customer, time_left: Duration, bought_from: PileId? }
 
 pub type Phase = watching(Verdict) | distracted(Raid)
 
+// The stall at one of her looks, and how she then believed it to be.
+pub data Snapshot { piles: Piles, believed: Memory }
+
 pub type Action = step(Direction) | trick(Trick) | dive
 
 pub type Day {
@@ -45,6 +48,8 @@ pub type Day {
   pub readonly morning: Piles,
   // The customers who are still to come.
   pub readonly queue: List<Customer>,
+  // One for each look so far.
+  pub readonly album: List<Snapshot> = [],
   rng: Rng,
 }
   // The bananas that the stall accounts for are the ones that she set out in the morning.
@@ -169,6 +174,10 @@ fn Day.turn_round(edit self) {
   // A monkey that she hasn't seen gets its bananas away afterward.
   var recovered: Size = 0
   if giveaway is none { @stall.stash_bananas() } else { recovered = @stall.confiscate() }
+
+  // The last picture of a day that ends badly keeps the gaps that she has just seen.
+  believed = if giveaway is none { @seller.memory } else { expected }
+  @album.push(Snapshot { piles: @stall.piles, believed })
   @phase = :watching(Verdict { expected, noticed, giveaway, recovered })
 }
 

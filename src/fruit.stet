@@ -63,7 +63,10 @@ fn Portrait.draw_side(self, edit frame: Frame, side: Side, middle: Int, top: Int
   width = @scale.finger_width
   for at in 0..max_count {
     column = if side is :left { middle - (at + 1) * width } else { middle + 1 + at * width }
-    color = if at >= count { faint } else if @lit_sides.has(side) { yellow } else { ochre }
+
+    // Small bananas touch, so every other one is darker.
+    is_bright = @lit_sides.has(side) and (@scale is :large or at % 2 == 0)
+    color = if at >= count { faint } else if is_bright { yellow } else { ochre }
     for row, text in finger(@scale, side, at < count) {
       shown = if at < max(count, remembered) { Text(text) } else { " ".repeat(width) }
       frame.put(column, top + row, shown, ink(color, background))

@@ -39,7 +39,7 @@ fn run_on_screen(edit app: App) -> ui.Ending {
 
 fn main() -> u8 {
   options = cli.read<Options>("nothing-missing-here") catch e { return cli.report(e) }
-  var app = App.new(if options.seed is some(seed) { Int(seed) } else { Random.below(random_days) })
+  var app = App.new(if options.seed is some(seed) { seed } else { u32(Random.below(random_days)) })
   ending = run_on_screen(edit app) catch e {
     return io.report(1, "nothing-missing-here: can't use the terminal: {e}")
   }

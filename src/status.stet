@@ -98,7 +98,13 @@ fn draw_verdict(edit frame: Frame, today: Day, verdict: Verdict) {
   frame.put(1, 19, headline, ink(color, bold: true))
   frame.put(1, 20, detail, ink(chalk))
   prompt = if today.is_over() { "Enter ends the day." } else { "Enter brings the next customer." }
-  frame.put(1, 21, prompt, ink(yellow))
+  loss = if verdict.recovered > 0 {
+    "Her broom knocks down {verdict.recovered} of your bananas. "
+  } else {
+    ""
+  }
+
+  frame.put(1, 21, "{loss}{prompt}", ink(yellow))
 }
 
 fn story(today: Day, verdict: Verdict) -> (Text, Text) {

@@ -3,11 +3,13 @@ import extra/term_ui as ui
 import extra/tui { Frame, Key }
 import ./app { App }
 import ./day { Action }
+import ./evening
 import ./paint { fill, night, screen_columns, screen_rows }
 import ./scene
 import ./status
 
 const tick = 100ms
+const page_time = 400ms
 
 table action_for(key: Key) -> Action? {
   :left                    => :step(:left)
@@ -26,17 +28,13 @@ table action_for(key: Key) -> Action? {
 
 // This runs again after every key or timer, so the state changes only inside a handler.
 pub fn show(edit app: App) {
-  ui.intercept_keys(event => {
-    :key(key, :plain) = event else return false
-    action = action_for(key) else return false
-    app.act(action)
-    true
-  })
-
   // Q is too close to W and A to be the way out.
   if ui.is_pressed(:escape) { ui.quit() }
   if ui.is_pressed(:enter) { app.go_on() }
-  if app.today.phase is :distracted(_) and ui.every("clock", tick) { app.pass_time(tick) }
+  match app.screen {
+    :market => play(edit app)
+    :evening(_) => browse(edit app)
+  }
 
   ui.canvas((edit frame) => {
     fill(edit frame, 0, 0, frame.columns, frame.rows, night)
@@ -45,9 +43,33 @@ pub fn show(edit app: App) {
   })
 }
 
+fn play(edit app: App) {
+  ui.intercept_keys(event => {
+    :key(key, :plain) = event else return false
+    action = action_for(key) else return false
+    app.act(action)
+    true
+  })
+
+  if app.today.phase is :distracted(_) and ui.every("clock", tick) { app.pass_time(tick) }
+}
+
+fn browse(edit app: App) {
+  if ui.is_pressed(:left) { app.turn_page(-1) }
+  if ui.is_pressed(:right) { app.turn_page(1) }
+  if ui.is_pressed(:char('n')) or ui.is_pressed(:char('N')) { app.start_next_day() }
+  if app.is_replaying and ui.every("replay", page_time) { app.replay_next_page() }
+}
+
 fn screen(app: App) -> Frame {
   var frame = paint.blank_screen()
-  scene.draw(edit frame, app.today)
-  status.draw(edit frame, app.today, app.refusal)
+  match app.screen {
+    :market => {
+      scene.draw(edit frame, app.today)
+      status.draw(edit frame, app.today, app.refusal)
+    }
+    :evening(page) => evening.draw(edit frame, app.today, app.seed, page)
+  }
+
   frame
 }

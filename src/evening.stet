@@ -1,0 +1,137 @@
+// The end of the day: the haul, and the stall before and after.
+import extra/tui { Color, Frame }
+import ./day { Day, Snapshot }
+import ./fruit { Portrait }
+import ./layout { pile_count, piles_per_shelf }
+import ./paint { centered, chalk, faint, green, ink, night, red, wood, yellow }
+import ./pile { bananas_on }
+import ./seller { Memory }
+import ./sight { Aspect, Feature }
+import ./status
+
+const picture_width = 36
+const before_left = 2
+const after_left = 42
+
+table rank(haul: Size) -> Str {
+  0       => "Empty Paws"
+  1..=9   => "Nibbler"
+  10..=19 => "Light Fingers"
+  20..=29 => "Window Dresser"
+  30..=39 => "Master Forger"
+  else    => "The Phantom of the Awning"
+}
+
+table large_digit(digit: Char) -> [Str; 3] {
+  '0'  => ["▄▀▀▄", "█  █", "▀▄▄▀"]
+  '1'  => [" ▄█ ", "  █ ", " ▄█▄"]
+  '2'  => ["▄▀▀▄", " ▄▄▀", "█▄▄▄"]
+  '3'  => ["▀▀▀▄", " ▀▀▄", "▄▄▄▀"]
+  '4'  => ["█  █", "▀▄▄█", "   █"]
+  '5'  => ["█▀▀▀", "▀▀▀▄", "▄▄▄▀"]
+  '6'  => ["▄▀▀ ", "█▀▀▄", "▀▄▄▀"]
+  '7'  => ["▀▀▀█", "  █ ", " █  "]
+  '8'  => ["▄▀▀▄", "▄▀▀▄", "▀▄▄▀"]
+  else => ["▄▀▀▄", "▀▄▄█", " ▄▄▀"]
+}
+
+pub fn draw(edit frame: Frame, today: Day, seed: u32, page: Size) {
+  require page < today.album.size
+
+  draw_haul(edit frame, today, seed)
+  morning = Snapshot { piles: today.morning, believed: Memory.of(today.morning) }
+  draw_picture(edit frame, before_left, "BEFORE", morning, none)
+
+  is_last = page == today.album.size - 1
+  culprit = if is_last and today.giveaway() is some(:difference(feature)) { feature } else { none }
+  title = "AFTER customer {page + 1} of {today.album.size}"
+  draw_picture(edit frame, after_left, title, today.album[page], culprit)
+
+  stall = today.stall
+  sums = "{bananas_on(stall.piles)} on the stall + {stall.sold} sold + {stall.stash} in the stash"
+  centered(edit frame, 40, 22, "{sums} = {stall.total}. Nothing missing here.", ink(faint))
+  status.draw_keys(edit frame, 23, [("← →", "through the day"), ("N", "next day"), ("Esc", "quit")])
+}
+
+fn draw_haul(edit frame: Frame, today: Day, seed: u32) {
+  haul = today.stall.stash
+  var column = before_left
+  for digit in "{haul}".chars {
+    for row, text in large_digit(digit) { frame.put(column, 1 + row, text, ink(yellow)) }
+    column += 5
+  }
+
+  left = before_left + 11
+  frame.put(
+    left,
+    1,
+    "Day {seed}'s haul: {haul.with_noun("banana", "bananas")}",
+    ink(yellow, bold: true),
+  )
+  frame.put(left, 2, "Your title: {rank(haul)}", ink(chalk))
+  frame.put(left, 3, outcome(today), ink(if today.giveaway() is none { green } else { red }))
+}
+
+fn outcome(today: Day) -> Text {
+  if today.phase is :watching(verdict) and verdict.giveaway is some(giveaway) {
+    cause = match giveaway {
+      :monkey(_) => "Caught in the open"
+      :difference(_) => "Given away by the pile that's marked"
+    }
+
+    return if verdict.recovered == 0 {
+      "{cause}."
+    } else {
+      "{cause}. She got {verdict.recovered} back."
+    }
+  }
+
+  doubts = today.seller.doubts.size
+  if doubts == 0 { return "She never suspected a thing." }
+  "She goes home with {doubts.with_noun("nagging doubt", "nagging doubts")}, and no proof."
+}
+
+fn draw_picture(edit frame: Frame, left: Int, title: Str, snapshot: Snapshot, culprit: Feature?) {
+  middle = left + picture_width / 2
+  centered(edit frame, middle, 5, title, ink(chalk, bold: true))
+  for stripe in 0..9 {
+    color = if stripe % 2 == 0 { Color.numbered(160) } else { chalk }
+    frame.put(left + 4 * stripe, 6, "▀▀▀▀", ink(color))
+  }
+
+  for id in 0..pile_count {
+    floor = 12 + id / piles_per_shelf * 6
+    column = left + 4 + id % piles_per_shelf * 9
+    marked: List<Aspect> = if culprit is some(feature) and feature.pile == id {
+      [feature.aspect]
+    } else {
+      []
+    }
+
+    portrait = Portrait {
+      pile: snapshot.piles[id],
+      remembered: snapshot.believed.piles[id],
+      scale: :small,
+      background: night,
+      marked,
+    }
+
+    portrait.draw(edit frame, column, floor)
+    if portrait.marked.is_empty() {
+      centered(edit frame, column, floor, "▀".repeat(9), ink(wood))
+    } else {
+      centered(edit frame, column, floor, "▲ THIS! ▲", ink(night, red, bold: true))
+    }
+  }
+
+  bananas = bananas_on(snapshot.piles).with_noun("banana", "bananas")
+  limes = snapshot.piles.sum(pile => Int(pile.limes)).with_noun("lime", "limes")
+  centered(
+    edit frame,
+    middle,
+    19,
+    "She believes in {snapshot.believed.bananas()} bananas.",
+    ink(chalk),
+  )
+  centered(edit frame, middle, 20, "Really: {bananas} and {limes}.", ink(yellow))
+}
