@@ -3,32 +3,40 @@ import ./day { Action, Day }
 import ./stall { Refusal }
 
 // The evening shows one page of the day's album.
-pub type Screen = market | evening(page: Size)
+pub type Screen = title | market | evening(page: Size)
+
+// How much of the game's time passes in a real second.
+pub table Pace | percent: Int {
+  brisk        | 100
+  relaxed      | 50
+}
 
 pub type App {
+  pub readonly pace: Pace,
   // The day's number, which decides its stall and its customers.
   pub readonly seed: u32,
   pub readonly today: Day,
-  pub readonly screen: Screen = :market,
+  pub readonly screen: Screen = :title,
   // Why the last key did nothing.
   pub readonly refusal: Refusal? = none,
   // Whether the album's pages are turning by themselves.
   pub readonly is_replaying: Bool = false,
 }
 
-pub fn App.new(seed: u32) -> App { App { seed, today: Day.new(seed) } }
+pub fn App.new(seed: u32, pace: Pace = :brisk) -> App { App { pace, seed, today: Day.new(seed) } }
 
 pub fn App.act(edit self, action: Action) {
   @refusal = none
   @today.act(action) catch refusal { @refusal = refusal }
 }
 
-pub fn App.pass_time(edit self, time: Duration) { @today.pass_time(time) }
+pub fn App.pass_time(edit self, time: Duration) { @today.pass_time(time * @pace.percent / 100) }
 
 // What Enter does. It doesn't leave the evening, so that one press too many can't lose the picture.
 pub fn App.go_on(edit self) {
   @refusal = none
   match @screen {
+    :title => @screen = :market
     :market if @today.is_over() => (@screen, @is_replaying) = (:evening(0), true)
     :market => @today.call_customer()
     :evening(_) => {}
@@ -51,4 +59,6 @@ pub fn App.turn_page(edit self, pages: Int) {
 pub fn App.replay_next_page(edit self) { @is_replaying = @move_in_album(1) }
 
 // Day 0 follows the last day that has a number.
-pub fn App.start_next_day(edit self) { self = App.new(@seed +% 1) }
+pub fn App.start_next_day(edit self) {
+  self = App { ..App.new(@seed +% 1, @pace), screen: :market }
+}

@@ -1,4 +1,4 @@
-// nothing-missing-here [--seed N]
+// nothing-missing-here [--seed N] [--relaxed]
 //
 // Plays the game on the terminal until the player quits.
 import cli
@@ -11,7 +11,8 @@ import ./view
 
 // Steal bananas behind the seller's back, and leave her stall looking as she remembers it.
 data Options {
-  seed: u32?,  // play the day that has this number
+  seed: u32?,     // play the day that has this number
+  relaxed: Bool,  // run the clock at half speed
 }
 
 Options is cli.Cli { seed as "--seed N" }
@@ -39,7 +40,8 @@ fn run_on_screen(edit app: App) -> ui.Ending {
 
 fn main() -> u8 {
   options = cli.read<Options>("nothing-missing-here") catch e { return cli.report(e) }
-  var app = App.new(if options.seed is some(seed) { seed } else { u32(Random.below(random_days)) })
+  seed = options.seed else u32(Random.below(random_days))
+  var app = App.new(seed, if options.relaxed { :relaxed } else { :brisk })
   ending = run_on_screen(edit app) catch e {
     return io.report(1, "nothing-missing-here: can't use the terminal: {e}")
   }

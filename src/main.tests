@@ -16,7 +16,7 @@ test "Esc quits, and the terminal is put back" {
   Stdin.after(1s, "\r")
   Stdin.after(2s, "\x1b")
   expect main() == 0 and Terminal.mode is :normal
-  expect Stdout.out.contains("limes")
+  expect Stdout.out.contains("market opens")
 }
 
 test "Ctrl-C isn't a success" {
@@ -35,4 +35,22 @@ test "the terminal is put back after SIGTERM" {
 test "it says so if there's no terminal" {
   Terminal.attached = false
   expect main() == 1 and Log.lines.any(line => line.contains("can't use the terminal"))
+}
+
+test "--seed chooses the day" {
+  run_as_written()
+  Env.trusts_arguments = true
+  Env.arguments = ["--seed", "23", "--relaxed"]
+
+  // The monkey waits on the scales for 12 seconds, which is the postman's 6 at half speed.
+  Stdin.after(1s, "\r\r\x1b[B")
+  Stdin.after(14s, "\r")
+  Stdin.after(15s, "\x1b")
+  expect main() == 0 and Stdout.out.contains("Day 23's haul")
+}
+
+test "a seed that isn't a day's number is refused" {
+  Env.trusts_arguments = true
+  Env.arguments = ["--seed", each("-1", "4294967296", "banana")]
+  expect main() == 2
 }

@@ -7,6 +7,7 @@ import ./evening
 import ./paint { fill, night, screen_columns, screen_rows }
 import ./scene
 import ./status
+import ./title
 
 const tick = 100ms
 const page_time = 400ms
@@ -30,16 +31,27 @@ table action_for(key: Key) -> Action? {
 pub fn show(edit app: App) {
   // Q is too close to W and A to be the way out.
   if ui.is_pressed(:escape) { ui.quit() }
-  if ui.is_pressed(:enter) { app.go_on() }
-  match app.screen {
-    :market => play(edit app)
-    :evening(_) => browse(edit app)
-  }
 
-  ui.canvas((edit frame) => {
-    fill(edit frame, 0, 0, frame.columns, frame.rows, night)
-    left = max(frame.columns - screen_columns, 0) / 2
-    frame.put_frame(left, max(frame.rows - screen_rows, 0) / 2, screen(app))
+  // The game stands still while it can't be shown whole.
+  ui.with_size((columns, rows) => {
+    if columns < screen_columns or rows < screen_rows {
+      ui.text(
+        "Paused. The stall needs a terminal of {screen_columns} by {screen_rows}, and this is {columns} by {rows}."
+      )
+      return
+    }
+
+    if ui.is_pressed(:enter) { app.go_on() }
+    match app.screen {
+      :title => {}
+      :market => play(edit app)
+      :evening(_) => browse(edit app)
+    }
+
+    ui.canvas((edit frame) => {
+      fill(edit frame, 0, 0, frame.columns, frame.rows, night)
+      frame.put_frame((columns - screen_columns) / 2, (rows - screen_rows) / 2, screen(app))
+    })
   })
 }
 
@@ -64,6 +76,7 @@ fn browse(edit app: App) {
 fn screen(app: App) -> Frame {
   var frame = paint.blank_screen()
   match app.screen {
+    :title => title.draw(edit frame)
     :market => {
       scene.draw(edit frame, app.today)
       status.draw(edit frame, app.today, app.refusal)

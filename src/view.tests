@@ -1,4 +1,5 @@
 // A Session runs the view with no terminal.
+import ./app { Pace }
 import ./monkey { Spot }
 import ./pile
 
@@ -12,8 +13,12 @@ const seed = 23
 
 type Player { app: App, session: ui.Session }
 
-fn Player.new(size: (Int, Int) = (80, 24)) -> Player {
-  Player { app: App.new(seed), session: ui.Session.new(size) }
+// A player who has read the title screen.
+fn Player.new(pace: Pace = :brisk) -> Player {
+  var player = Player { app: App.new(seed, pace), session: ui.Session.new((80, 24)) }
+  expect player.screen().contains("You are a monkey.")
+  player.press("\r")
+  player
 }
 
 fn Player.screen(edit self) -> Text {
@@ -191,4 +196,49 @@ test "an honest day has an evening too, and N starts the next" {
   expect player.screen().contains("Empty Paws") and player.screen().contains("never suspected")
   player.press("n")
   expect player.app.seed == 24 and player.screen().contains("The market opens.")
+}
+
+test "a relaxed clock runs at half speed" {
+  var player = Player.new(:relaxed)
+  player.press("\r")
+  at_start = player.time_left()
+  player.wait(2s)
+  expect player.time_left() == at_start - 1s
+}
+
+test "the game pauses while the terminal is too small, and is centered in a large one" {
+  var player = raiding()
+  at_start = player.time_left()
+  player.session.resize(each((79, 24), (80, 23), (10, 3)))
+  expect player.screen().starts_with("Paused.")
+  player.press(down)
+  player.wait(20s)
+  expect player.time_left() == at_start and player.app.today.monkey is none
+
+  player.session.resize((100, 30))
+  expect player.screen().lines()[3].starts_with("           Stash 0")
+  player.wait(1s)
+  expect player.time_left() == at_start - 1s
+}
+
+type Input = key(KeyChoice) | run_out_the_clock | resize(u8, u8)
+type KeyChoice = Int where 0 <= it < game_keys.size
+
+const game_keys = [up, down, down, left, right, "a", "s", "d", "w", "e", "r", " ", "\r", "\r", "n"]
+
+test "any keys at any size leave a screen to draw" (inputs: List<Input>) {
+  var player = raiding()
+  for input in inputs.first_items(60) {
+    match input {
+      :key(choice) => player.press(game_keys[choice])
+      :run_out_the_clock => player.app.pass_time(1m)
+      :resize(columns, rows) => {
+        player.session.resize((columns, rows))
+        _ = player.screen()
+        player.session.resize((80, 24))
+      }
+    }
+
+    expect player.screen().contains("Esc quit")
+  }
 }

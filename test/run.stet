@@ -1,6 +1,6 @@
 // Types into the built program, PROGRAM, on a terminal of its own, and checks what it draws.
 //
-// Keep this to starting, a key or two and quitting. Test whole screens with a ui.Session.
+// It plays one short day against the real clock. Whole screens are tested in src/view.tests.
 import exec
 import net
 import settings
@@ -25,13 +25,19 @@ fn main() {
     input_permit: exec.any_input(),
   }
 
-  // To pass arguments, write "{program} ARG" in place of `program`.
   :started(child) = exec.start(program, options) else panic("it didn't start")
   terminal = Exec.stream(child, :input) else panic("it has no terminal")
   var screen = tui.Pane.new(80, 24, 0)
-  wait_for(terminal, edit screen, "limes")
+  wait_for(terminal, edit screen, "You are a monkey.")
+  terminal.add("\r\r".bytes)
+  wait_for(terminal, edit screen, "Customer 1/10")
+
+  // Down, left, pluck, turn, dive, and then down again, to be seen when the real clock runs out.
+  terminal.add("\x1b[B\x1b[Daw \x1b[B".bytes)
+  wait_for(terminal, edit screen, "Stash 1")
+  wait_for(terminal, edit screen, "a monkey, in plain view")
   terminal.add("\r".bytes)
-  wait_for(terminal, edit screen, "blah")
+  wait_for(terminal, edit screen, "haul: 1 banana")
   terminal.add("\x1b".bytes)
 
   // Read to the end, since it can't end while the terminal's buffer is full.
