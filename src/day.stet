@@ -70,6 +70,14 @@ pub type Day {
     if (old @phase) is :watching(_) and @phase is :watching(_) { @stall.piles == old @stall.piles }
   }
 
+  // She notices nothing behind her back, and stays in one corner for the whole of a raid.
+  claim every method {
+    if @phase is :distracted(_) { @seller.doubts == old @seller.doubts }
+  }
+  claim every method {
+    if (old @phase) is :distracted(_) { @seller.corner == old @seller.corner }
+  }
+
 pub fn Day.new(seed: Int) -> Day {
   var rng = random.new(seed)
   upper = skylines[rng.below(skylines.size)]
@@ -100,6 +108,8 @@ pub fn Day.customers_so_far(self) -> Int { Customer.all.size - @queue.size }
 // She sells a banana from where she has just looked, and the customer draws her off to the corner
 // from which she'll look next.
 pub fn Day.call_customer(edit self) {
+  claim if (old @phase) is :distracted(_) or (old self).is_over() { identical(self, old self) }
+
   if @phase is :distracted(_) or @is_over() { return }
   customer = @queue.remove(0)
   bought_from = @seller.sell(edit @stall)

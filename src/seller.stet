@@ -141,6 +141,9 @@ pub fn Seller.lots(self) -> List<Corner> {
 }
 
 pub fn Seller.walk(edit self, edit rng: Rng) {
+  // Walking past the stall teaches her nothing.
+  claim @memory == old @memory and @doubts == old @doubts
+
   lots = @lots()
   @corner = lots[rng.below(lots.size)]
 }
