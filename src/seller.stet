@@ -1,8 +1,7 @@
 // The seller: where she stands, what she remembers, and which corners she distrusts.
-import arrays
 import random { Rng }
-import ./layout { Corner, PileId, corner_of, pile_at }
-import ./pile { Count, Piles }
+import ./layout { Corner, PileId, corner_of, pile_at, pile_count }
+import ./pile { Count, Pile, Piles }
 import ./sight { Feature, all_features, is_in_view, is_visible, shows_change, sighting }
 import ./sight { true_count, visibly_differs }
 import ./stall { Stall }
@@ -10,19 +9,23 @@ import ./stall { Stall }
 // How she remembers one pile. Each number is as she last saw it, from wherever she then stood.
 pub data Impression { height: Count, left: Count, right: Count, limes: Count }
 
-pub type Memory { pub readonly piles: [Impression; 8] }
+fn impression_of(pile: Pile) -> Impression {
+  Impression { height: pile.height(), left: pile.left, right: pile.right, limes: pile.limes }
+}
+
+pub type Memory { pub readonly piles: [Impression; pile_count] }
 
 pub fn Memory.of(piles: Piles) -> Memory {
   claim every feature: Feature { result.recall(feature) == true_count(piles, feature) }
 
-  Memory {
-    piles: arrays.map(piles, pile => Impression {
-      height: pile.height(),
-      left: pile.left,
-      right: pile.right,
-      limes: pile.limes,
-    }),
+  var impressions = [impression_of(piles[0]); pile_count]
+  for id in 1..pile_count {
+    invariant every done in 0..id { impressions[done] == impression_of(piles[done]) }
+
+    impressions[id] = impression_of(piles[id])
   }
+
+  Memory { piles: impressions }
 }
 
 pub fn Memory.recall(self, feature: Feature) -> Count {

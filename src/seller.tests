@@ -1,5 +1,3 @@
-import ./pile { Pile }
-
 fn morning() -> Stall { Stall.new([Pile.full(3); 8]) }
 
 fn standing_at(corner: Corner) -> Seller { Seller { corner, memory: Memory.of(morning().piles) } }

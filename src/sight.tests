@@ -1,6 +1,8 @@
-import arrays
-
-fn with_heights(heights: [Count; 8]) -> Piles { arrays.map(heights, height => Pile.full(height)) }
+fn with_heights(heights: [Count; 8]) -> Piles {
+  var piles = [Pile.full(0); 8]
+  for id, height in heights { piles[id] = Pile.full(height) }
+  piles
+}
 
 fn piles_in_view(piles: Piles, corner: Corner) -> List<Int> {
   var seen = List<Int>()
