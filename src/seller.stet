@@ -19,11 +19,7 @@ pub fn Memory.of(piles: Piles) -> Memory {
   claim every feature: Feature { result.recall(feature) == true_count(piles, feature) }
 
   var impressions = [impression_of(piles[0]); pile_count]
-  for id in 1..pile_count {
-    invariant every done in 0..id { impressions[done] == impression_of(piles[done]) }
-
-    impressions[id] = impression_of(piles[id])
-  }
+  for id in 1..pile_count { impressions[id] = impression_of(piles[id]) }
 
   Memory { piles: impressions }
 }
