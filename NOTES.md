@@ -13,3 +13,17 @@ SPEC.md is a brief, so these are decided here, and the owner may want them other
 4. When I'm caught, the game marks what gave me away, and it's something that she really saw.
 5. The more suspicious a corner is, the more often she checks it, and no corner is ever safe from a check.
 6. I can touch the stall only while her back is turned, and she doesn't look before the clock runs out.
+
+## Other rules that a player would notice
+- Between customers the game waits for Enter. Her next corner is drawn only then, and may be the same one.
+- The ten customers come in a random order, and each holds her for a time of their own, from 5 to 11 seconds. The screen warns for the last 2.
+- As a customer arrives, she sells one banana from the corner that she last looked from: off the side that faces her, of the nearest bunch in view that has one there. If neither has, she sells none.
+- A difference is one doubt whatever its size, and doubts never fade. She then remembers the thing as it now is, so putting it right is a new difference. She takes a pile that has sunk out of sight to be just one layer too low to see.
+- If the last look finds several differences, the largest is the giveaway. If she sees the monkey, that is.
+- A monkey at a pile that she can't see isn't caught, and its bananas go to the stash. The scales and the crate are always in view.
+- When she takes back half of an odd stash, the odd banana stays with the monkey.
+- The crate has nine limes, and she doesn't count them. The monkey keeps its limes when it dives.
+- A heap is at most three layers high. S takes its bananas first, and then its limes.
+- R puts a banana where she remembers more: on her side of the bunch, or else in the heap (in place of a lime, if the height is right), or else on the far side. If nothing's missing there, it's refused.
+- The game pauses while the terminal is smaller than 80 by 24.
+- In the evening, the picture replays the day, ← and → step through it, and N starts the day with the next number. Nothing is saved.
