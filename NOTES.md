@@ -8,7 +8,7 @@ SPEC.md is a brief, so these are decided here, and the owner may want them other
 
 ## Rules that must always hold
 1. Every banana is on the stall, sold, in hand or in the stash, and the total never changes.
-2. She never notices what she can't see from where she stands.
+2. She never notices what she can't see from where she stands. Two stalls that look the same from her corner get the same verdict, and leave her with the same memory.
 3. She notices every visible difference from her memory, and never one that isn't there. Her own sales don't count against me.
 4. When I'm caught, the game marks what gave me away, and it's something that she really saw.
 5. The more suspicious a corner is, the more often she checks it, and no corner is ever safe from a check.
@@ -19,7 +19,7 @@ SPEC.md is a brief, so these are decided here, and the owner may want them other
 - The ten customers come in a random order, and each holds her for a time of their own, from 5 to 11 seconds. The screen warns for the last 2.
 - As a customer arrives, she sells one banana from the corner that she last looked from: off the side that faces her, of the nearest bunch in view that has one there. If neither has, she sells none.
 - A difference is one doubt whatever its size, and doubts never fade. She then remembers the thing as it now is, so putting it right is a new difference. She takes a pile that has sunk out of sight to be just one layer too low to see.
-- If the last look finds several differences, the largest is the giveaway. If she sees the monkey, that is.
+- If the last look finds several differences, the one that looks largest to her is the giveaway, and of equals the first in reading order. If she sees the monkey, that is.
 - A monkey at a pile that she can't see isn't caught, and its bananas go to the stash. The scales and the crate are always in view.
 - When she takes back half of an odd stash, the odd banana stays with the monkey.
 - The crate has nine limes, and she doesn't count them. The monkey keeps its limes when it dives.

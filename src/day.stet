@@ -176,7 +176,7 @@ fn Day.turn_round(edit self) {
   giveaway: Giveaway? = if @monkey is some(spot) and spot.is_exposed(@stall.piles, @seller.corner) {
     :monkey(spot)
   } else if @seller.doubts.size >= max_doubts {
-    most_glaring(noticed, expected, @stall.piles).map(feature => Giveaway.difference(feature))
+    most_glaring(noticed, expected, @seller.memory).map(feature => Giveaway.difference(feature))
   } else {
     none
   }
@@ -191,8 +191,10 @@ fn Day.turn_round(edit self) {
   @phase = :watching(Verdict { expected, noticed, giveaway, recovered })
 }
 
-fn most_glaring(noticed: [Feature], expected: Memory, piles: Piles) -> Feature? {
+// This goes by what she made of the stall and not by the stall itself, since she can't tell how far
+// a pile has sunk once it's out of sight.
+fn most_glaring(noticed: [Feature], expected: Memory, seen: Memory) -> Feature? {
   claim if result is some(feature) { noticed.has(feature) } else { noticed.is_empty() }
 
-  noticed.max_by(feature => (sight.actual(piles, feature) - expected.recall(feature)).abs())
+  noticed.max_by(feature => (seen.recall(feature) - expected.recall(feature)).abs())
 }

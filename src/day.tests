@@ -91,6 +91,13 @@ test "the fifth doubt gives the monkey away, and the most glaring difference is 
   expect day.phase == before.phase
 }
 
+test "of equal differences the first in reading order is marked" {
+  var day = first_raid()
+  for id in [5, 4, 2, 1, 0] { day.visit(id, [pluck]) }
+  day.pass_time(1m)
+  expect day.giveaway() == :difference(Feature { pile: 0, aspect: :bunch(:left) })
+}
+
 type Event = act(Action) | wait(u8) | customer
 
 test "whatever happens, the bananas add up" (seed: Int, events: List<Event>) {

@@ -135,6 +135,15 @@ test "only the difference that gave the monkey away is marked" {
   expect player.marks() == [" ╭ ╭▗▛", " ╰ ╰▝▙"]
 }
 
+test "how far a pile has sunk out of her sight makes no difference to the giveaway" {
+  var player = raiding()
+  player.press("{down}{right}{"s".repeat(each(1, 2, 3))} ")
+  player.press("{down}{left}a{left}a{down}a {down}{down}{left}aa ")
+  player.finish_raid()
+  expect player.screen().contains("the inner bottom left pile showed 3 bananas, and now shows 1.")
+  expect pointer(player.screen()) == (28, 18)
+}
+
 test "a monkey that's seen is marked itself" {
   var player = raiding()
   player.press(down)
