@@ -3,7 +3,7 @@ import random { Rng }
 import ./layout { Corner, PileId, corner_of, pile_at, pile_count }
 import ./pile { Count, Pile, Piles }
 import ./sight { Feature, all_features, is_in_view, is_visible, shows_change, sighting }
-import ./sight { true_count, visibly_differs }
+import ./sight { remembered_after_look, true_count, visibly_differs }
 import ./stall { Stall }
 
 // How she remembers one pile. Each number is as she last saw it, from wherever she then stood.
@@ -47,7 +47,9 @@ fn Memory.note(edit self, feature: Feature, count: Count) {
 // Takes in what she sees of a feature. She supposes that a pile which has sunk out of sight is only
 // just out of sight.
 fn Memory.revise(edit self, piles: Piles, corner: Corner, feature: Feature) {
-  claim if is_visible(piles, corner, feature) { @recall(feature) == true_count(piles, feature) }
+  claim @recall(feature)
+    == remembered_after_look(piles, corner, feature, (old self).recall(feature))
+
   claim every other: Feature {
     other == feature or @recall(other) == (old self).recall(other)
   }
@@ -105,16 +107,22 @@ pub fn Seller.look(edit self, piles: Piles) -> List<Feature> {
     result.has(feature) or @memory.recall(feature) == (old @memory).recall(feature)
   }
 
+  // Of a pile that has sunk out of sight, she learns only that much.
+  claim every feature: Feature {
+    @memory.recall(feature)
+      == remembered_after_look(piles, @corner, feature, (old @memory).recall(feature))
+  }
+
   noticed = @differences(piles)
   for at, feature in noticed {
     invariant every other: Feature {
-      if not noticed[..at].has(other) {
-        @memory.recall(other) == (old @memory).recall(other)
-      } else if is_visible(piles, @corner, other) {
-        @memory.recall(other) == true_count(piles, other)
-      } else {
-        true
-      }
+      before = (old @memory).recall(other)
+      @memory.recall(other)
+        == if noticed[..at].has(other) {
+          remembered_after_look(piles, @corner, other, before)
+        } else {
+          before
+        }
     }
 
     @memory.revise(piles, @corner, feature)

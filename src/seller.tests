@@ -22,6 +22,13 @@ test "a pile that sinks out of sight is noticed, and a lime prevents that" {
   expect seller.differences(stall.piles) == []
 }
 
+test "she takes a pile that has sunk out of sight to be one layer too low to see" {
+  var stall = morning(), seller = standing_at(:upper_left)
+  for _ in 0..each(1, 2, 3) { stall.steal(1, :heap) }
+  _ = seller.look(stall.piles)
+  expect seller.memory.piles[1].height == 2
+}
+
 test "she notices a difference only once" (piles: Piles, corner: Corner) {
   var seller = standing_at(corner)
   _ = seller.look(piles)

@@ -56,6 +56,7 @@ pub fn sighting(piles: Piles, corner: Corner, feature: Feature) -> Sighting {
   // She can count just what's visible, and what she makes out is true.
   claim (result is :exactly(_)) == is_visible(piles, corner, feature)
   claim not result.contradicts(actual(piles, feature))
+  claim if result is :lower_than(limit) { limit == tallest_in_front(piles, corner, feature.pile) }
 
   id = feature.pile
   if is_across(corner, id) { return :unseen }
@@ -126,6 +127,13 @@ pub spec fn has_line_of_sight(piles: Piles, corner: Corner, id: PileId) -> Bool 
   }
 }
 
+spec fn tallest_in_front(piles: Piles, corner: Corner, id: PileId) -> Int {
+  range_list(0, 8)
+      .map(front => if is_in_front(corner, front, id) { layers(piles[front]) } else { 0 })
+      .max()
+    else 0
+}
+
 pub spec fn is_visible(piles: Piles, corner: Corner, feature: Feature) -> Bool {
   at_elbow = match corner {
     :upper_left => 0
@@ -154,6 +162,19 @@ pub spec fn visibly_differs(
   feature.aspect is :height and not is_in_blind_corner(corner, id) and every front in 0..8 {
     if is_in_front(corner, front, id) { layers(piles[front]) <= remembered }
   }
+}
+
+// How she remembers a feature once she has looked. She takes a pile that has sunk out of sight to
+// be one layer too low to see, whatever its real height.
+pub spec fn remembered_after_look(
+  piles: Piles,
+  corner: Corner,
+  feature: Feature,
+  remembered: Int,
+) -> Int {
+  if not visibly_differs(piles, corner, feature, remembered) { return remembered }
+  if is_visible(piles, corner, feature) { return true_count(piles, feature) }
+  tallest_in_front(piles, corner, feature.pile) - 1
 }
 
 // Nothing that the monkey does in her blind corner changes what she sees.
