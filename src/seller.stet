@@ -3,7 +3,7 @@ import random { Rng }
 import ./layout { Corner, PileId, corner_of, pile_at, pile_count }
 import ./pile { Count, Pile, Piles }
 import ./sight { Feature, all_features, is_in_view, is_visible, shows_change, sighting }
-import ./sight { remembered_after_look, true_count, visibly_differs }
+import ./sight { has_line_of_sight, remembered_after_look, true_count, visibly_differs }
 import ./stall { Stall }
 
 // How she remembers one pile. Each number is as she last saw it, from wherever she then stood.
@@ -165,7 +165,23 @@ pub fn Seller.sell(edit self, edit stall: Stall) -> PileId? {
     }
   }
 
+  claim result == pile_to_sell_from(old stall.piles, @corner)
+
+  // One banana goes from her side of that bunch. She notes that, and learns nothing else.
+  claim every feature: Feature {
+    if result == feature.pile and feature.aspect == :bunch(@corner.side) {
+      true_count(stall.piles, feature) == true_count(old stall.piles, feature) - 1
+        and @memory.recall(feature) == true_count(stall.piles, feature)
+    } else {
+      true_count(stall.piles, feature) == true_count(old stall.piles, feature)
+        and @memory.recall(feature) == (old @memory).recall(feature)
+    }
+  }
+
+  claim stall.sold == old stall.sold + if result is none { 0 } else { 1 }
+  claim stall.in_hand == old stall.in_hand and stall.stash == old stall.stash
   claim stall.total == old stall.total
+  claim @corner == old @corner and @doubts == old @doubts
 
   side = @corner.side
   for depth in 0..2 {
@@ -179,4 +195,22 @@ pub fn Seller.sell(edit self, edit stall: Stall) -> PileId? {
   }
 
   none
+}
+
+// The nearest pile in her corner that shows her a banana.
+pub spec fn pile_to_sell_from(piles: Piles, corner: Corner) -> PileId? {
+  (outer, inner): (PileId, PileId) = match corner {
+    :upper_left => (0, 1)
+    :upper_right => (3, 2)
+    :lower_left => (4, 5)
+    :lower_right => (7, 6)
+  }
+
+  if shows_a_banana(piles, corner, outer) { return outer }
+  if shows_a_banana(piles, corner, inner) { inner } else { none }
+}
+
+spec fn shows_a_banana(piles: Piles, corner: Corner, id: PileId) -> Bool {
+  has_line_of_sight(piles, corner, id)
+    and (if corner.side is :left { piles[id].left } else { piles[id].right }) > 0
 }

@@ -42,6 +42,14 @@ test "she sells from the nearest bunch, then the next, and remembers doing so" {
   expect stall.sold == 6 and seller.look(stall.piles) == [] and seller.memory.bananas() == 66
 }
 
+test "a sale doesn't show her the far side of the bunch" {
+  var stall = morning(), seller = standing_at(:upper_left)
+  stall.steal(0, :bunch(:right))
+  expect seller.sell(edit stall) == 0
+  seller.corner = :upper_right
+  expect seller.look(stall.piles) == [Feature { pile: 0, aspect: :bunch(:right) }]
+}
+
 test "she checks a suspicious corner more often" {
   var stall = morning(), seller = standing_at(:upper_left), rng = random.new(1)
   stall.steal(4, :bunch(:left))
