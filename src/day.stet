@@ -1,11 +1,13 @@
 // One day at the market: a customer, a raid and a look, until closing time or the monkey is caught.
+part two_stalls
+
 import random { Rng }
 import ./customers { Customer }
 import ./layout { PileId }
 import ./monkey { Direction, Spot, Trick, is_in_sight, scales }
 import ./pile { Count, Pile, Piles, bananas_on }
 import ./seller { Memory, Seller }
-import ./sight { Feature, visibly_differs }
+import ./sight { Feature, look_alike, remembered_after_look, visibly_differs }
 import ./stall { Stall }
 
 // The doubt that gives the monkey away.

@@ -82,6 +82,11 @@ pub fn Seller.differences(self, piles: Piles) -> List<Feature> {
     result.has(feature) == visibly_differs(piles, @corner, feature, @memory.recall(feature))
   }
 
+  // The order is fixed, so it can't depend on anything that she doesn't see.
+  claim result == all_features.filter(
+    feature => visibly_differs(piles, @corner, feature, @memory.recall(feature))
+  )
+
   prove every feature: Feature { all_features.has(feature) }
   all_features.filter(feature => shows_change(piles, @corner, feature, @memory.recall(feature)))
 }
@@ -93,6 +98,7 @@ pub fn Seller.look(edit self, piles: Piles) -> List<Feature> {
     result.has(feature) == visibly_differs(piles, @corner, feature, (old @memory).recall(feature))
   }
 
+  claim result == (old self).differences(piles)
   claim @doubts == old @doubts + result and @corner == old @corner
 
   // She never accuses the monkey over something that's as she remembers it.
@@ -210,7 +216,7 @@ pub spec fn pile_to_sell_from(piles: Piles, corner: Corner) -> PileId? {
   if shows_a_banana(piles, corner, inner) { inner } else { none }
 }
 
-spec fn shows_a_banana(piles: Piles, corner: Corner, id: PileId) -> Bool {
+pub spec fn shows_a_banana(piles: Piles, corner: Corner, id: PileId) -> Bool {
   has_line_of_sight(piles, corner, id)
     and (if corner.side is :left { piles[id].left } else { piles[id].right }) > 0
 }

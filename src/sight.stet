@@ -177,6 +177,50 @@ pub spec fn remembered_after_look(
   tallest_in_front(piles, corner, feature.pile) - 1
 }
 
+// Whether two stalls look the same from a corner: she can count the same things on both, and the
+// counts agree. They may differ in any other way.
+pub spec fn look_alike(a: Piles, b: Piles, corner: Corner) -> Bool {
+  every feature: Feature {
+    is_visible(a, corner, feature) == is_visible(b, corner, feature)
+      and if is_visible(a, corner, feature) { true_count(a, feature) == true_count(b, feature) }
+  }
+}
+
+pub proof fn alike_in_view(a: Piles, b: Piles, corner: Corner, id: PileId) {
+  require look_alike(a, b, corner)
+
+  claim has_line_of_sight(a, corner, id) == has_line_of_sight(b, corner, id)
+  claim if has_line_of_sight(a, corner, id) { layers(a[id]) == layers(b[id]) }
+
+  spec height = Feature { pile: id, aspect: :height }
+  prove is_visible(a, corner, height) == is_visible(b, corner, height)
+}
+
+// Whatever hides a pile is itself in view, or behind something taller that is.
+proof fn alike_in_front(a: Piles, b: Piles, corner: Corner, id: PileId) {
+  require look_alike(a, b, corner), not is_in_blind_corner(corner, id)
+
+  claim tallest_in_front(a, corner, id) == tallest_in_front(b, corner, id)
+
+  prove every front: PileId {
+    has_line_of_sight(a, corner, front) == has_line_of_sight(b, corner, front)
+      and if has_line_of_sight(a, corner, front) { layers(a[front]) == layers(b[front]) }
+  } by {
+    alike_in_view(a, b, corner, front)
+  }
+}
+
+pub proof fn alike_to_her(a: Piles, b: Piles, corner: Corner, feature: Feature, remembered: Int) {
+  require look_alike(a, b, corner)
+
+  claim visibly_differs(a, corner, feature, remembered)
+    == visibly_differs(b, corner, feature, remembered)
+  claim remembered_after_look(a, corner, feature, remembered)
+    == remembered_after_look(b, corner, feature, remembered)
+
+  if not is_in_blind_corner(corner, feature.pile) { alike_in_front(a, b, corner, feature.pile) }
+}
+
 // Nothing that the monkey does in her blind corner changes what she sees.
 pub proof fn blind_corner_is_safe(before: Piles, after: Piles, corner: Corner, feature: Feature) {
   require every id in 0..8 { is_in_blind_corner(corner, id) or before[id] == after[id] }
