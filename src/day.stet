@@ -6,7 +6,7 @@ import ./customers { Customer }
 import ./layout { PileId }
 import ./monkey { Direction, Spot, Trick, is_in_sight, scales }
 import ./pile { Count, Pile, Piles, bananas_on }
-import ./seller { Memory, Seller }
+import ./seller { Memory, Seller, draw_lot }
 import ./sight { Feature, look_alike, remembered_after_look, visibly_differs }
 import ./stall { Stall }
 
@@ -70,6 +70,15 @@ pub type Day {
   // Nothing on the stall moves while she's watching it.
   claim every method {
     if (old @phase) is :watching(_) and @phase is :watching(_) { @stall.piles == old @stall.piles }
+  }
+
+  // Every raid begins with a fresh draw among her lots, whatever she has seen so far.
+  claim every method {
+    if (old @phase) is :watching(_) and @phase is :distracted(_) {
+      identical((@seller.corner, @rng), draw_lot((old @seller).lots(), old @rng))
+    } else {
+      @seller.corner == old @seller.corner and identical(@rng, old @rng)
+    }
   }
 
   // She notices nothing behind her back, and stays in one corner for the whole of a raid.

@@ -98,6 +98,32 @@ test "of equal differences the first in reading order is marked" {
   expect day.giveaway() == :difference(Feature { pile: 0, aspect: :bunch(:left) })
 }
 
+test "for the rest of the day, she goes most often to the corner that she has doubts about" {
+  // This counts her visits by how many corners on from the suspicious one they are.
+  var visits = [0; 4]
+  for seed in 0..400 {
+    var day = Day.new(seed)
+    day.call_customer()
+    suspect = day.seller.corner
+    for depth in 0..2 {
+      id = layout.pile_at(suspect.shelf, suspect.side, depth)
+      day.visit(id, [:take_from(:bunch(suspect.side))])
+    }
+
+    day.pass_time(1m)
+    while not day.is_over() {
+      day.call_customer()
+      visits[(Int(day.seller.corner) - Int(suspect)).floor_mod(4)] += 1
+      day.pass_time(1m)
+    }
+
+    expect day.seller.doubts.size == 2
+  }
+
+  // Two doubts give it five lots out of eight, in 3,600 draws.
+  for at, expected in [2250, 450, 450, 450] { expect (visits[at] - expected).abs() < 100 }
+}
+
 type Event = act(Action) | wait(u8) | customer
 
 test "whatever happens, the bananas add up" (seed: Int, events: List<Event>) {

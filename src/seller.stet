@@ -139,6 +139,9 @@ pub fn Seller.look(edit self, piles: Piles) -> List<Feature> {
 }
 
 pub fn Seller.suspicion(self, corner: Corner) -> Size {
+  // The piles are numbered in pairs, in the order of the corners.
+  claim result == @doubts.count(feature => feature.pile / 2 == Int(corner))
+
   @doubts.count(feature => corner_of(feature.pile) == corner)
 }
 
@@ -149,6 +152,16 @@ pub fn Seller.lots(self) -> List<Corner> {
     result.count(lot => lot == corner) == 1 + 2 * @suspicion(corner)
   }
 
+  // No corner is ever safe, and raising her suspicion of one never pays.
+  claim every corner: Corner { result.has(corner) }
+  claim every a: Corner {
+    every b: Corner {
+      if @suspicion(a) > @suspicion(b) {
+        result.count(lot => lot == a) > result.count(lot => lot == b)
+      }
+    }
+  }
+
   suspects = @doubts.map(feature => corner_of(feature.pile))
   Corner.all + suspects + suspects
 }
@@ -156,9 +169,19 @@ pub fn Seller.lots(self) -> List<Corner> {
 pub fn Seller.walk(edit self, edit rng: Rng) {
   // Walking past the stall teaches her nothing.
   claim @memory == old @memory and @doubts == old @doubts
+  claim identical((@corner, rng), draw_lot(@lots(), old rng))
 
   lots = @lots()
   @corner = lots[rng.below(lots.size)]
+}
+
+// For claims: the lot that the generator's next number picks, with every lot as likely as any
+// other, and the generator after that.
+pub fn draw_lot(lots: [Corner], take rng: Rng) -> (Corner, Rng) {
+  require lots.size > 0
+
+  at = rng.below(lots.size)
+  (lots[at], rng)
 }
 
 // Sells a banana from the nearest bunch in her corner that shows her one. Returns its pile, or none
