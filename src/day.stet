@@ -6,8 +6,8 @@ import ./customers { Customer }
 import ./layout { PileId }
 import ./monkey { Direction, Spot, Trick, is_in_sight, scales }
 import ./pile { Count, Pile, Piles, bananas_on }
-import ./seller { Memory, Seller, draw_lot }
-import ./sight { Feature, look_alike, remembered_after_look, visibly_differs }
+import ./seller { Memory, Seller, draw_lot, pile_to_sell_from }
+import ./sight { Feature, look_alike, remembered_after_look, true_count, visibly_differs }
 import ./stall { Stall }
 
 // The doubt that gives the monkey away.
@@ -89,7 +89,37 @@ pub type Day {
     if (old @phase) is :distracted(_) { @seller.corner == old @seller.corner }
   }
 
+  // Her mind changes only as a raid begins, with a sale, or as it ends, with a look.
+  claim every method {
+    if (@phase is :watching(_)) == ((old @phase) is :watching(_)) { @seller == old @seller }
+  }
+
+  // However a raid ends, she looks, and the monkey takes the consequences.
+  claim every method {
+    if (old @phase) is :distracted(_) and @phase is :watching(verdict) {
+      is_honest_look(old @seller, @seller, @stall.piles, verdict)
+        and is_right_giveaway(old @monkey, @seller, @stall.piles, verdict)
+        and is_right_settlement(old @stall, @stall, verdict)
+    }
+  }
+
+  // The fifth doubt always ends the day, and nothing changes once it's over.
+  claim @seller.doubts.size < max_doubts
+    or (@phase is :watching(verdict) and verdict.giveaway is not none)
+  claim every method {
+    if (old self).is_over() { identical(self, old self) }
+  }
+
+  // Each look empties the monkey's hands, which is why the evening's sum can leave them out.
+  claim if @phase is :watching(_) { @stall.in_hand == 0 }
+
 pub fn Day.new(seed: Int) -> Day {
+  // She starts with no doubts, and with all her bananas on the stall just as she remembers them.
+  claim result.stall.piles == result.morning and result.seller.doubts.is_empty()
+  claim every feature: Feature {
+    result.seller.memory.recall(feature) == true_count(result.morning, feature)
+  }
+
   var rng = random.new(seed)
   upper = skylines[rng.below(skylines.size)]
   lower = skylines[rng.below(skylines.size)]
@@ -120,6 +150,24 @@ pub fn Day.customers_so_far(self) -> Int { Customer.all.size - @queue.size }
 // from which she'll look next.
 pub fn Day.call_customer(edit self) {
   claim if (old @phase) is :distracted(_) or (old self).is_over() { identical(self, old self) }
+
+  // Otherwise the next customer comes, and the monkey has the whole of that one's time.
+  claim if (old @phase) is :watching(_) and not (old self).is_over() {
+    @phase is :distracted(raid)
+      and old @queue == [raid.customer] + @queue
+      and raid.time_left == raid.customer.time
+      and raid.bought_from == pile_to_sell_from(old @stall.piles, old @seller.corner)
+      and @monkey is none
+  }
+
+  // Her sale makes nothing look wrong that looked right, and costs the monkey nothing.
+  claim every feature: Feature {
+    if (old @seller.memory).recall(feature) == true_count(old @stall.piles, feature) {
+      @seller.memory.recall(feature) == true_count(@stall.piles, feature)
+    }
+  }
+
+  claim @stall.stash == old @stall.stash
 
   if @phase is :distracted(_) or @is_over() { return }
   customer = @queue.remove(0)
@@ -160,6 +208,9 @@ pub fn Day.pass_time(edit self, time: Duration) {
     (old @phase) is :distracted(before) and now.time_left == before.time_left - time
   }
 
+  // Time alone moves nothing on the stall.
+  claim @stall.piles == old @stall.piles and @monkey == old @monkey
+
   :distracted(raid) = @phase else return
   if time < raid.time_left {
     @phase = :distracted(Raid { ..raid, time_left: raid.time_left - time })
@@ -169,18 +220,8 @@ pub fn Day.pass_time(edit self, time: Duration) {
 }
 
 fn Day.turn_round(edit self) {
-  // The verdict lists just what differed visibly from her memory.
-  claim @phase is :watching(verdict)
-    and verdict.expected == old @seller.memory
-    and every feature: Feature {
-      verdict.noticed.has(feature)
-        == visibly_differs(@stall.piles, @seller.corner, feature, verdict.expected.recall(feature))
-    }
-
-  // The monkey is caught just when she sees it, or when this look brings her doubts to the limit.
-  claim (@giveaway() is not none)
-    == (((old @monkey) is some(spot) and is_in_sight(spot, @stall.piles, @seller.corner))
-      or (@seller.doubts.size >= max_doubts and @seller.doubts.size > old @seller.doubts.size))
+  require @phase is :distracted(_)
+  claim @phase is :watching(_)
 
   expected = @seller.memory
   noticed = @seller.look(@stall.piles)
@@ -206,6 +247,59 @@ fn Day.turn_round(edit self) {
 // a pile has sunk once it's out of sight.
 fn most_glaring(noticed: [Feature], expected: Memory, seen: Memory) -> Feature? {
   claim if result is some(feature) { noticed.has(feature) } else { noticed.is_empty() }
+  claim if result is some(feature) {
+    every other in noticed {
+      surprise(other, expected, seen) <= surprise(feature, expected, seen)
+    }
+  }
 
   noticed.max_by(feature => (seen.recall(feature) - expected.recall(feature)).abs())
+}
+
+// The verdict lists just what differed visibly from her memory. Each is a doubt, and she remembers
+// no more than she saw.
+spec fn is_honest_look(before: Seller, after: Seller, piles: Piles, verdict: Verdict) -> Bool {
+  verdict.expected == before.memory
+    and after.doubts == before.doubts + verdict.noticed
+    and verdict.noticed == sight.all_features.filter(
+      feature => visibly_differs(piles, before.corner, feature, before.memory.recall(feature))
+    )
+    and every feature: Feature {
+      remembered = before.memory.recall(feature)
+      verdict.noticed.has(feature) == visibly_differs(piles, before.corner, feature, remembered)
+        and after.memory.recall(feature)
+          == remembered_after_look(piles, before.corner, feature, remembered)
+    }
+}
+
+// If she sees the monkey, that's the giveaway. Otherwise it takes five doubts, and the giveaway is
+// the difference that looked largest to her.
+spec fn is_right_giveaway(monkey: Spot?, her: Seller, piles: Piles, verdict: Verdict) -> Bool {
+  if monkey is some(spot) and is_in_sight(spot, piles, her.corner) {
+    return verdict.giveaway == :monkey(spot)
+  }
+
+  if her.doubts.size < 5 { return verdict.giveaway is none }
+  verdict.giveaway is some(:difference(feature))
+    and verdict.noticed.has(feature)
+    and every other in verdict.noticed {
+      surprise(other, verdict.expected, her.memory)
+        <= surprise(feature, verdict.expected, her.memory)
+    }
+}
+
+spec fn surprise(feature: Feature, expected: Memory, seen: Memory) -> Int {
+  (seen.recall(feature) - expected.recall(feature)).abs()
+}
+
+// A monkey that gets away keeps everything. One that's caught keeps the larger half of its stash.
+spec fn is_right_settlement(before: Stall, after: Stall, verdict: Verdict) -> Bool {
+  after.piles == before.piles
+    and after.sold == before.sold + verdict.recovered
+    and after.stash
+      == if verdict.giveaway is none {
+        before.stash + before.in_hand
+      } else {
+        (before.stash + 1) / 2
+      }
 }
