@@ -22,6 +22,13 @@ pub type App {
   // Whether the album's pages are turning by themselves.
   pub readonly is_replaying: Bool = false,
 }
+  // The evening comes only once the day is over, and always has a page to show.
+  claim if @screen is :evening(page) { @today.is_over() and page < @today.album.size }
+
+  // No key takes time off the clock, or makes her turn round.
+  claim every method except [pass_time, start_next_day] {
+    if (old @today.phase) is :distracted(_) { @today.phase == old @today.phase }
+  }
 
 pub fn App.new(seed: u32, pace: Pace = :brisk) -> App { App { pace, seed, today: Day.new(seed) } }
 
@@ -30,7 +37,14 @@ pub fn App.act(edit self, action: Action) {
   @today.act(action) catch refusal { @refusal = refusal }
 }
 
-pub fn App.pass_time(edit self, time: Duration) { @today.pass_time(time * @pace.percent / 100) }
+pub fn App.pass_time(edit self, time: Duration) {
+  // At neither pace does she look before the time on the clock has really passed.
+  claim if (old @today.phase) is :distracted(raid) and 0s <= time < raid.time_left {
+    @today.phase is :distracted(now) and now.time_left >= raid.time_left - time
+  }
+
+  @today.pass_time(time * @pace.percent / 100)
+}
 
 // What Enter does. It doesn't leave the evening, so that one press too many can't lose the picture.
 pub fn App.go_on(edit self) {

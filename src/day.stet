@@ -113,6 +113,13 @@ pub type Day {
   // Each look empties the monkey's hands, which is why the evening's sum can leave them out.
   claim if @phase is :watching(_) { @stall.in_hand == 0 }
 
+  // The album has a page for each customer who has gone, and the last shows the stall that she saw.
+  claim @album.size + @queue.size + (if @phase is :distracted(_) { 1 } else { 0 })
+    == Customer.all.size
+  claim if @phase is :watching(verdict) {
+    if @album.last() is some(page) { page.piles == @stall.piles } else { verdict.giveaway is none }
+  }
+
 pub fn Day.new(seed: Int) -> Day {
   // She starts with no doubts, and with all her bananas on the stall just as she remembers them.
   claim result.stall.piles == result.morning and result.seller.doubts.is_empty()
@@ -181,6 +188,17 @@ pub fn Day.act(edit self, action: Action) {
   // The monkey can act only behind her back, and doing so takes no time off the clock.
   claim if (old @phase) is :watching(_) { identical(self, old self) }
   claim @phase == old @phase
+
+  // Nothing that it does counts as a sale, and a trick that's refused changes nothing.
+  claim @stall.sold == old @stall.sold
+  claim if fails { identical(self, old self) }
+
+  // It can always get away with what it holds.
+  claim if @phase is :distracted(_) and action is :dive {
+    succeeds
+      and @monkey is none
+      and ((old @monkey) is none or @stall.stash == old @stall.stash + old @stall.in_hand)
+  }
 
   if @phase is :watching(_) { return }
   spot = @monkey else {

@@ -45,6 +45,17 @@ test "a monkey that stays under the awning is never suspected" (seed: Int) {
   expect day.stall.sold >= 6 and day.stall.stash == 0
 }
 
+test "each of the ten customers comes once, and stays for 5 to 11 seconds" (seed: Int) {
+  queue = Day.new(seed).queue
+  expect queue.size == 10 and Customer.all.all(customer => queue.has(customer))
+  expect queue.all(customer => 5s <= customer.time <= 11s)
+}
+
+test "any customer can be the first" {
+  firsts = List.filled_by(100, seed => Day.new(seed).queue[0])
+  expect Customer.all.all(customer => firsts.has(customer))
+}
+
 test "every pile can be seen from some corner in the morning" (seed: Int, id: PileId) {
   expect Corner.all.any(corner => sight.is_in_view(Day.new(seed).morning, corner, id))
 }

@@ -70,6 +70,27 @@ test "she turns round when the customer's time is up, and the screen warns of it
   expect player.app.today.phase is :watching(_)
 }
 
+test "every customer gives the monkey their whole time, whatever it presses and however long it waited" {
+  var player = Player.new()
+  for _ in 0..10 {
+    player.wait(250ms)
+    player.session.advance(50ms)
+    player.press("\r")
+    :distracted(raid) = player.app.today.phase else panic("no customer came")
+    for _ in 0..raid.customer.time / 1s {
+      player.press("{down}{left}\rn ")
+      player.wait(900ms)
+      player.session.advance(99ms)
+      player.press(" ")
+      expect player.app.today.phase is :distracted(_)
+      player.session.advance(1ms)
+      _ = player.screen()
+    }
+
+    expect player.app.today.phase is :watching(_)
+  }
+}
+
 test "piles that she can't see say so" {
   var player = raiding()
   expect player.screen().count("out of sight") == 3
