@@ -137,6 +137,12 @@ test "what she would notice is red until it's hidden" {
   expect player.screen().contains("Stash 1  In hand 0  Stall 68  Sold 1")
 }
 
+test "a lime isn't counted as a banana in hand" {
+  var player = raiding()
+  player.press("{down}{down}e{left}a")
+  expect player.screen().contains("Stash 0  In hand 1  Stall 68  Sold 1")
+}
+
 test "a difference that she notices is a doubt, and raises the odds of its corner" {
   var player = raiding()
   player.press("{down}{right}s ")

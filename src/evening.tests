@@ -1,0 +1,47 @@
+import ./reckless { count_bananas, days, end_of_day, numbers_in }
+
+fn drawn(today: Day, page: Size) -> List<Text> {
+  var frame = paint.blank_screen()
+  draw(edit frame, today, 0, page)
+  frame.text().lines().map(line => Text(line))
+}
+
+test "the haul is the stash, and the evening's sum comes to the morning's bananas" {
+  today = end_of_day(each(0..days))
+  lines = drawn(today, 0)
+  [on_stall, sold, stash, total] = numbers_in(lines[22]) else panic("the sum has four numbers")
+  expect on_stall + sold + stash == total and total == count_bananas(today.morning)
+  expect on_stall == count_bananas(today.stall.piles) and stash == today.stall.stash
+  expect numbers_in(lines[1]) == [stash]
+}
+
+test "the pictures are of the morning, and of the stall at each of her looks" {
+  states = reckless.states_of_day(each(0..days))
+  today = states[states.size - 1]
+  looks = states[1..].filter(state => state.phase is :watching(_))
+  expect today.album.map(page => page.piles) == looks.map(look => look.stall.piles)
+  for page, look in looks {
+    piles = look.stall.piles
+    limes = piles.sum(pile => Int(pile.limes))
+    lines = drawn(today, page)
+    expect numbers_in(lines[20]) == [count_bananas(today.morning), 0, count_bananas(piles), limes]
+
+    // The two pictures hold just that much fruit.
+    pictures = lines[7..18].join("\n")
+    in_bunches = pictures.count("▟") + pictures.count("▛")
+    expect in_bunches + pictures.count("▀▆▄▄▄▆▀")
+      == count_bananas(today.morning) + count_bananas(piles)
+    expect pictures.count("▄█▄") == limes
+  }
+}
+
+test rank {
+  0  => "Empty Paws"
+  9  => "Nibbler"
+  10 => "Light Fingers"
+  29 => "Window Dresser"
+  30 => "Master Forger"
+  40 => "The Phantom of the Awning"
+}
+
+expect Set.of("0123456789".char_list().map(digit => large_digit(digit).join("\n"))).size == 10
