@@ -1,9 +1,13 @@
 import ./reckless { count_bananas, days, end_of_day, numbers_in }
 
-fn drawn(today: Day, page: Size) -> List<Text> {
+fn frame_of(today: Day, page: Size) -> Frame {
   var frame = paint.blank_screen()
   draw(edit frame, today, 0, page)
-  frame.text().lines().map(line => Text(line))
+  frame
+}
+
+fn drawn(today: Day, page: Size) -> List<Text> {
+  frame_of(today, page).text().lines().map(line => Text(line))
 }
 
 test "the haul is the stash, and the evening's sum comes to the morning's bananas" {
@@ -32,6 +36,24 @@ test "the pictures are of the morning, and of the stall at each of her looks" {
     expect in_bunches + pictures.count("▀▆▄▄▄▆▀")
       == count_bananas(today.morning) + count_bananas(piles)
     expect pictures.count("▄█▄") == limes
+  }
+}
+
+test "only the last picture marks a pile, and only the one that gave the monkey away" {
+  today = end_of_day(each(0..days))
+  for page in 0..today.album.size {
+    frame = frame_of(today, page)
+    red_cells = reckless.cells_on_red(frame)
+    if page == today.album.size - 1 and today.giveaway() is some(:difference(feature)) {
+      middle = [46, 55, 64, 73][feature.pile % 4]
+      floor = if feature.pile < 4 { 12 } else { 18 }
+      expect reckless.pointers(frame) == [(middle, floor)] and not red_cells.is_empty()
+      expect red_cells.all(
+        ((column, row)) => (column - middle).abs() <= 4 and floor - 6 < row < floor
+      )
+    } else {
+      expect reckless.pointers(frame) == [] and red_cells == []
+    }
   }
 }
 

@@ -1,6 +1,8 @@
 // A monkey that presses keys at random, so that the screen can be checked in many states.
 import random { Rng }
+import extra/tui { Frame }
 import ./day { Action, Day }
+import ./paint
 import ./pile { Piles }
 
 const actions: List<Action> = [
@@ -60,6 +62,35 @@ pub fn count_bananas(piles: Piles) -> Int { piles.sum(pile => pile.left + pile.r
 // The whole numbers in a line, in order.
 pub fn numbers_in(line: Str) -> List<Int> {
   line.words().filter_map(word => word.trim_suffix(".").to_int())
+}
+
+// The column and row of each cell that's marked in red.
+pub fn cells_on_red(frame: Frame) -> List<(Int, Int)> {
+  var cells = List<(Int, Int)>()
+  for row, runs in frame.runs() {
+    var column = 0
+    for run in runs {
+      for _ in run.text.chars {
+        if run.style.background == paint.alarm { cells.push((column, row)) }
+        column += 1
+      }
+    }
+  }
+
+  cells
+}
+
+// The column in the middle of each pointer at a giveaway, and its row.
+pub fn pointers(frame: Frame) -> List<(Int, Int)> {
+  var found = List<(Int, Int)>()
+  for row, line in frame.text().lines() {
+    chars = line.char_list()
+    for column in 2..chars.size - 2 {
+      if chars[column - 2..column + 3] == "THIS!".char_list() { found.push((column, row)) }
+    }
+  }
+
+  found
 }
 
 test "those days reach the states that the screen could get wrong" {

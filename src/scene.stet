@@ -8,7 +8,7 @@ import ./paint {
   alarm, centered, chalk, faint, fill, fur, green, ink, lit, night, red, wood, yellow,
 }
 import ./seller { Memory }
-import ./sight { Feature, is_in_view }
+import ./sight { Feature, is_in_view, visibly_differs }
 import ./stall { Stall, limes_in_a_crate }
 import ./words
 
@@ -53,6 +53,18 @@ pub fn draw(edit frame: Frame, today: Day) {
 // the one difference that gave the monkey away.
 fn marked(today: Day) -> List<Feature> {
   claim if today.giveaway() is some(:difference(feature)) { result == [feature] }
+  claim if today.giveaway() is some(:monkey(_)) { result.is_empty() }
+  claim if today.phase is :watching(verdict) and verdict.giveaway is none {
+    result == verdict.noticed
+  }
+
+  claim if today.phase is :distracted(_) {
+    every feature: Feature {
+      remembered = today.seller.memory.recall(feature)
+      result.has(feature)
+        == visibly_differs(today.stall.piles, today.seller.corner, feature, remembered)
+    }
+  }
 
   :watching(verdict) = today.phase else return today.seller.differences(today.stall.piles)
   match verdict.giveaway {

@@ -23,3 +23,13 @@ test "the top line has a mark for each doubt, up to the fifth" {
     expect top_line(today).count("?") == min(today.seller.doubts.size, 5)
   }
 }
+
+test "the words under the stall are about the giveaway" {
+  today = reckless.end_of_day(each(0..days))
+  :watching(verdict) = today.phase else panic("the day isn't over")
+  (headline, detail) = story(today, verdict)
+  expect headline.contains("THIEF!") == (verdict.giveaway is not none)
+  if verdict.giveaway is some(:difference(feature)) {
+    expect detail == "{words.describe(feature, today.stall.piles, verdict.expected)}."
+  }
+}

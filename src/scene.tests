@@ -1,0 +1,90 @@
+import ./reckless { count_bananas, days, states_of_day }
+
+fn drawn(today: Day) -> Frame {
+  var frame = paint.blank_screen()
+  draw(edit frame, today)
+  frame
+}
+
+// Where things belong on the screen, written out so as not to rely on the code that draws them.
+const pile_columns = [14, 28, 50, 64]
+const spot_columns = [14, 28, 39, 50, 64]
+
+fn pile_under(column: Int, row: Int) -> Int? {
+  slot = try pile_columns.find_where(middle => (column - middle).abs() <= 6)
+  if row <= 10 { slot } else { 4 + slot }
+}
+
+fn piles_on_red(frame: Frame) -> Set<Int> {
+  var piles = Set<Int>()
+  for (column, row) in reckless.cells_on_red(frame) {
+    piles.add(pile_under(column, row) else panic("the red at {column}, {row} is on no pile"))
+  }
+
+  piles
+}
+
+fn piles_of(features: [Feature]) -> Set<Int> { Set.of(features.map(feature => Int(feature.pile))) }
+
+test "just the piles that she would notice, or has noticed, are red" {
+  for today in states_of_day(each(0..days)) {
+    if today.giveaway() is not none { continue }
+    features = match today.phase {
+      :distracted(_) => today.seller.differences(today.stall.piles)
+      :watching(verdict) => verdict.noticed
+    }
+
+    frame = drawn(today)
+    expect piles_on_red(frame) == piles_of(features) and reckless.pointers(frame) == []
+  }
+}
+
+test "one pointer is under whatever gave the monkey away" {
+  for seed in 0..4 * days {
+    today = reckless.end_of_day(seed)
+    frame = drawn(today)
+    match today.giveaway() {
+      some(:difference(feature)) => {
+        row = if feature.pile < 4 { 10 } else { 18 }
+        expect reckless.pointers(frame) == [(pile_columns[feature.pile % 4], row)]
+        expect piles_on_red(frame) == piles_of([feature])
+      }
+      some(:monkey(spot)) => {
+        middle = spot_columns[spot.column]
+        expect reckless.pointers(frame) == [(middle, if spot.shelf is :upper { 10 } else { 18 })]
+        red_cells = reckless.cells_on_red(frame)
+        expect not red_cells.is_empty() and red_cells.all(cell => (cell.0 - middle).abs() <= 3)
+      }
+      none => expect reckless.pointers(frame) == []
+    }
+  }
+}
+
+test "every banana that's on the stall or in a paw is drawn, and no other" {
+  for today in states_of_day(each(0..days)) {
+    rows = drawn(today).text().lines().map(row => Text(row))
+    picture = rows.join("\n")
+    on_stall = picture.count("▗▛") + picture.count("▜▖") + picture.count("▀▆▄▄▄▄▄▆▀")
+    expect on_stall == count_bananas(today.stall.piles)
+
+    // A customer's face has a bracket too.
+    in_paws = picture.count(")") - picture.count("')")
+    expect in_paws == today.stall.in_hand
+  }
+}
+
+test "the odds beside each corner are its share of the lots" {
+  for today in states_of_day(each(0..days)) {
+    if today.phase is :distracted(_) { continue }
+    lines = drawn(today).text().lines().map(line => Text(line))
+    shown = "{lines[10]} {lines[18]}".words().filter_map(word => word.strip_suffix("%")?.to_int())
+    expect shown.size == 4
+
+    doubts = today.seller.doubts
+    for corner, percent in shown {
+      lots = 1 + 2 * doubts.count(feature => feature.pile / 2 == corner)
+      expect percent
+        == (100.0 * F64(lots) / F64(4 + 2 * doubts.size)).round().to_int_clamped(0, 100)
+    }
+  }
+}
