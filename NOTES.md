@@ -24,6 +24,6 @@ SPEC.md is a brief, so these are decided here, and the owner may want them other
 - When she takes back half of an odd stash, the odd banana stays with the monkey.
 - The crate has nine limes, and she doesn't count them. The monkey keeps its limes when it dives.
 - A heap is at most three layers high. S takes its bananas first, and then its limes.
-- R puts a banana where she remembers more: on her side of the bunch, or else in the heap (in place of a lime, if the height is right), or else on the far side. If nothing's missing there, it's refused.
+- R puts a banana where she remembers more: on her side of the bunch, or else in the heap (in place of a lime, if the heap is tall enough but has fewer bananas than she believes), or else on the far side. If nothing's missing there, it's refused.
 - The game pauses while the terminal is smaller than 80 by 24.
 - In the evening, the picture replays the day, ← and → step through it, and N starts the day with the next number. Nothing is saved.

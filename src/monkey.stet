@@ -76,13 +76,25 @@ pub fn perform(trick: Trick, spot: Spot, seller: Seller, edit stall: Stall) {
 
 // There's no time to choose, so a banana goes where she's likeliest to miss it.
 fn put_back(id: PileId, seller: Seller, edit stall: Stall) {
+  // It never makes a bunch fuller or a heap taller than she remembers, and it swaps a lime only for
+  // a banana that she misses.
+  claim if succeeds {
+    (before, after, remembered) = (old stall.piles[id], stall.piles[id], seller.memory.piles[id])
+    after.bananas() == before.bananas() + 1
+      and after.left <= max(before.left, remembered.left)
+      and after.right <= max(before.right, remembered.right)
+      and after.height() <= max(before.height(), remembered.height)
+      and (after.limes == before.limes or after.loose <= remembered.height - remembered.limes)
+  }
+
   pile = stall.piles[id]
+  remembered = seller.memory.piles[id]
   near = seller.corner.side
   if is_short(seller, stall.piles, Feature { pile: id, aspect: :bunch(near) }) {
     stall.put_back(id, :bunch(near))
   } else if is_short(seller, stall.piles, Feature { pile: id, aspect: :height }) {
     stall.put_back(id, :heap)
-  } else if pile.limes > 0 {
+  } else if pile.loose < remembered.height - remembered.limes {
     stall.replace_lime(id)
   } else if is_short(seller, stall.piles, Feature { pile: id, aspect: :bunch(near.opposite()) }) {
     stall.put_back(id, :bunch(near.opposite()))

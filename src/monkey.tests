@@ -50,6 +50,25 @@ test "a banana that's put back takes the place of a lime" {
   expect stall.piles == full and stall.limes_in_hand == 1
 }
 
+test "a lime that she remembers is left alone" {
+  faked: Piles = [Pile { left: 3, right: 3, loose: 2, limes: 1 }; 8]
+  seller = Seller.new(faked)
+  var stall = Stall.new(faked)
+  perform(:take_from(:bunch(:right)), Spot.of(0), seller, edit stall)
+  expect perform(:put_back, Spot.of(1), seller, edit stall) fails :nothing_missing
+  perform(:put_back, Spot.of(0), seller, edit stall)
+  expect stall.piles == faked
+}
+
+test "a lime under a heap that has all its bananas isn't swapped for one more" {
+  low: Piles = [Pile.full(2); 8]
+  var stall = Stall.new(low)
+  stall.fetch_lime()
+  stall.prop(1)
+  stall.steal(0, :heap)
+  expect perform(:put_back, Spot.of(1), Seller.new(low), edit stall) fails :nothing_missing
+}
+
 expect after_tricks([
   (Spot.of(1), :take_from(:heap)),
   (Spot.of(2), :put_back),
