@@ -55,6 +55,10 @@ pub spec fn is_in_sight(spot: Spot, piles: Piles, corner: Corner) -> Bool {
 pub fn perform(trick: Trick, spot: Spot, seller: Seller, edit stall: Stall) {
   claim stall.total == old stall.total
 
+  // A trick reaches only the pile where the monkey stands, and never the stash.
+  claim every id: PileId { spot.pile() == id or stall.piles[id] == old stall.piles[id] }
+  claim stall.stash == old stall.stash
+
   id = spot.pile() else {
     match trick {
       :lime | :take_from(_) if spot == crate => stall.fetch_lime()

@@ -21,6 +21,13 @@ pub type Stall {
   claim every method { @total == old @total }
   claim @in_hand + @limes_in_hand <= paws
 
+  // No lime is made or lost either.
+  claim every method { all_limes(self) == all_limes(old self) }
+
+spec fn all_limes(stall: Stall) -> Int {
+  stall.piles.sum(pile => pile.limes) + stall.limes_in_hand + stall.limes_in_crate
+}
+
 pub table Refusal | message: Str {
   paws_full       | "All four paws are full. Space stashes the bananas."
   nothing_there   | "There's nothing left to take there."
