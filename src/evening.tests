@@ -17,6 +17,22 @@ test "the haul is the stash, and the evening's sum comes to the morning's banana
   expect on_stall + sold + stash == total and total == count_bananas(today.morning)
   expect on_stall == count_bananas(today.stall.piles) and stash == today.stall.stash
   expect numbers_in(lines[1]) == [stash]
+  for row in 0..3 {
+    digits = "{stash}".char_list().map(digit => Text(large_digit(digit)[row])).join(" ")
+    expect lines[1 + row].starts_with("  {digits} ")
+  }
+}
+
+test "the evening says how the day ended" {
+  for seed in 0..4 * days {
+    today = end_of_day(seed)
+    doubts = today.seller.doubts.size
+    expect drawn(today, 0)[3].contains(match today.giveaway() {
+      some(:monkey(_)) => "Caught in the open"
+      some(:difference(_)) => "Given away by the pile"
+      none => if doubts == 0 { "never suspected" } else { "with {doubts} nagging doubt" }
+    })
+  }
 }
 
 test "the pictures are of the morning, and of the stall at each of her looks" {

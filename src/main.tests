@@ -49,6 +49,18 @@ test "--seed chooses the day" {
   expect main() == 0 and Stdout.out.contains("Day 23's haul")
 }
 
+test "the clock runs at full speed, unless --relaxed halves it" {
+  run_as_written()
+  is_relaxed = each(false, true)
+  Env.trusts_arguments = true
+  Env.arguments = if is_relaxed { ["--seed", "23", "--relaxed"] } else { ["--seed", "23"] }
+
+  // The monkey waits on the scales for 7 seconds, and the postman stays for 6.
+  Stdin.after(1s, "\r\r\x1b[B")
+  Stdin.after(8s, "\x1b")
+  expect main() == 0 and Stdout.out.contains("THIEF!") == not is_relaxed
+}
+
 test "a seed that isn't a day's number is refused" {
   Env.trusts_arguments = true
   Env.arguments = ["--seed", each("-1", "4294967296", "banana")]

@@ -1,6 +1,6 @@
 // A monkey that presses keys at random, so that the screen can be checked in many states.
 import random { Rng }
-import extra/tui { Frame }
+import extra/tui { Frame, Style }
 import ./day { Action, Day }
 import ./paint
 import ./pile { Piles }
@@ -64,14 +64,18 @@ pub fn numbers_in(line: Str) -> List<Int> {
   line.words().filter_map(word => word.trim_suffix(".").to_int())
 }
 
-// The column and row of each cell that's marked in red.
 pub fn cells_on_red(frame: Frame) -> List<(Int, Int)> {
+  cells_where(frame, style => style.background == paint.alarm)
+}
+
+// The column and row of each cell that has such a style.
+pub fn cells_where(frame: Frame, is_wanted: fn(Style) -> Bool) -> List<(Int, Int)> {
   var cells = List<(Int, Int)>()
   for row, runs in frame.runs() {
     var column = 0
     for run in runs {
       for _ in run.text.chars {
-        if run.style.background == paint.alarm { cells.push((column, row)) }
+        if is_wanted(run.style) { cells.push((column, row)) }
         column += 1
       }
     }

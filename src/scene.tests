@@ -88,3 +88,34 @@ test "the odds beside each corner are its share of the lots" {
     }
   }
 }
+
+test "she's drawn at her corner, and the light shows what she can see from there" {
+  for today in states_of_day(each(0..days)) {
+    frame = drawn(today)
+    corner = today.seller.corner
+    is_left = corner.side is :left
+    expect reckless
+      .cells_where(frame, style => style.color == dress)
+      .has((if is_left { 3 } else { 75 }, if corner.shelf is :upper { 8 } else { 16 }))
+
+    lit_cells = reckless.cells_where(frame, style => style.background == lit)
+    bright_cells = reckless.cells_where(frame, style => style.color == yellow)
+    lines = frame.text().lines().map(line => line.pad_end(80).char_list())
+    for id, pile in today.stall.piles {
+      (middle, floor) = (pile_columns[id % 4], if id < 4 { 10 } else { 18 })
+      is_seen = is_in_view(today.stall.piles, corner, id)
+      expect lit_cells.has((middle - 6, floor - 7)) == is_seen
+
+      stalk_row = floor - pile.height() - 2
+      expect bright_cells.has((middle - 1, stalk_row)) == (is_seen and is_left and pile.left > 0)
+      expect bright_cells.has((middle + 1, stalk_row))
+        == (is_seen and not is_left and pile.right > 0)
+
+      // A plank is bare just when its pile is in view and looks right.
+      is_bare = lines[floor][middle - 3..middle + 3].all(char => char == ' ')
+      if today.giveaway() is none {
+        expect is_bare == (is_seen and not piles_of(marked(today)).has(id))
+      }
+    }
+  }
+}

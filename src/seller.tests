@@ -42,6 +42,10 @@ test "she sells from the nearest bunch, then the next, and remembers doing so" {
   expect stall.sold == 6 and seller.look(stall.piles) == [] and seller.memory.bananas() == 66
 }
 
+test "she doesn't take a lime that she has seen for a banana" {
+  expect Memory.of([Pile { left: 3, right: 1, loose: 1, limes: 2 }; 8]).bananas() == 40
+}
+
 test "a sale doesn't show her the far side of the bunch" {
   var stall = morning(), seller = standing_at(:upper_left)
   stall.steal(0, :bunch(:right))

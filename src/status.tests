@@ -1,10 +1,12 @@
 import ./reckless { count_bananas, days, numbers_in, states_of_day }
 
-fn top_line(today: Day) -> Text {
+fn drawn(today: Day) -> Text {
   var frame = paint.blank_screen()
   draw(edit frame, today, none)
-  frame.text().lines()[0]
+  frame.text()
 }
+
+fn top_line(today: Day) -> Text { drawn(today).lines()[0] }
 
 test "the four numbers on the top line always add up to the morning's bananas" {
   for today in states_of_day(each(0..days)) {
@@ -32,4 +34,37 @@ test "the words under the stall are about the giveaway" {
   if verdict.giveaway is some(:difference(feature)) {
     expect detail == "{words.describe(feature, today.stall.piles, verdict.expected)}."
   }
+}
+
+test "the advice says that it looks right only when it does" {
+  for today in states_of_day(each(0..days)) {
+    if today.phase is :watching(_) { continue }
+    would_notice = not today.seller.differences(today.stall.piles).is_empty()
+    screen = drawn(today)
+    expect screen.contains("She'll notice") == would_notice
+    expect screen.contains("It all looks right") == (not would_notice and today.monkey is not none)
+  }
+}
+
+test "the clock shows the time that's left, and warns a monkey on the stall for the last 2 seconds" {
+  // The postman comes first on this day, for 6 seconds.
+  var today = Day.new(23)
+  today.call_customer()
+  today.act(:step(:down))
+  (passed, seconds, cells, warns) = each(
+    (0s, "6.0", 36, false),
+    (3900ms, "2.1", 13, false),
+    (4s, "2.0", 12, true),
+    (5900ms, "0.1", 1, true),
+  )
+  today.pass_time(passed)
+  expect drawn(today).lines()[19].trim() == "{seconds}s  {"■".repeat(cells)}"
+  expect drawn(today).contains("She's turning round!") == warns
+}
+
+test "the loss that's reported is what the monkey lost" {
+  states = states_of_day(each(0..days))
+  (before, after) = (states[states.size - 2], states[states.size - 1])
+  lost = before.stall.stash + before.stall.in_hand - after.stall.stash
+  expect numbers_in(drawn(after).lines()[21]) == if lost > 0 { [lost] } else { [] }
 }

@@ -17,4 +17,13 @@ test "each kind of difference has its words" {
   expect described(faked, full, :limes) == "a lime has gone from under {name}"
 }
 
-expect pile_name(0) == "the outer top left pile"
+test pile_name {
+  0 => "the outer top left pile"
+  1 => "the inner top left pile"
+  2 => "the inner top right pile"
+  3 => "the outer top right pile"
+  4 => "the outer bottom left pile"
+  5 => "the inner bottom left pile"
+  6 => "the inner bottom right pile"
+  7 => "the outer bottom right pile"
+}
