@@ -186,7 +186,7 @@ pub spec fn look_alike(a: Piles, b: Piles, corner: Corner) -> Bool {
   }
 }
 
-pub proof fn alike_in_view(a: Piles, b: Piles, corner: Corner, id: PileId) {
+proof fn alike_in_view(a: Piles, b: Piles, corner: Corner, id: PileId) {
   require look_alike(a, b, corner)
 
   claim has_line_of_sight(a, corner, id) == has_line_of_sight(b, corner, id)

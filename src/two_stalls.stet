@@ -30,15 +30,10 @@ pub fn alike_stalls_get_the_same_verdict(edit a: Day, edit b: Day, time: Duratio
   prove every id: PileId {
     sight.has_line_of_sight(piles_a, her.corner, id)
       == sight.has_line_of_sight(piles_b, her.corner, id)
-  } by {
-    sight.alike_in_view(piles_a, piles_b, her.corner, id)
   }
 
   a.pass_time(time)
   b.pass_time(time)
-  prove every feature: Feature {
-    a.seller.memory.recall(feature) == b.seller.memory.recall(feature)
-  }
 
   proof same_memory(a.seller.memory, b.seller.memory)
   prove a.seller.doubts == b.seller.doubts
@@ -60,13 +55,8 @@ pub fn alike_stalls_get_the_same_sale(edit a: Day, edit b: Day) -> Bool {
   proof alike_sale(a.stall.piles, b.stall.piles, a.seller.corner)
   a.call_customer()
   b.call_customer()
-  prove every feature: Feature {
-    a.seller.memory.recall(feature) == b.seller.memory.recall(feature)
-  }
 
   proof same_memory(a.seller.memory, b.seller.memory)
-  prove a.seller.doubts == b.seller.doubts
-  prove a.seller.corner == b.seller.corner
   a.seller == b.seller and a.phase == b.phase
 }
 
@@ -107,6 +97,7 @@ proof fn same_memory(a: Memory, b: Memory) {
   }
 }
 
+// Her choice of a bunch to sell from rests only on what she can see.
 proof fn alike_sale(a: Piles, b: Piles, corner: layout.Corner) {
   require look_alike(a, b, corner)
 
