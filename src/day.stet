@@ -164,6 +164,7 @@ pub fn Day.call_customer(edit self) {
       and old @queue == [raid.customer] + @queue
       and raid.time_left == raid.customer.time
       and raid.bought_from == pile_to_sell_from(old @stall.piles, old @seller.corner)
+      and @stall.sold == old @stall.sold + (if raid.bought_from is none { 0 } else { 1 })
       and @monkey is none
   }
 
