@@ -4,7 +4,7 @@ part two_stalls
 import random { Rng }
 import ./customers { Customer }
 import ./layout { PileId }
-import ./monkey { Direction, Spot, Trick, is_in_sight, scales }
+import ./monkey { Direction, Spot, Trick, is_in_sight, is_restoring, scales }
 import ./pile { Count, Pile, Piles, bananas_on }
 import ./seller { Memory, Seller, draw_lot, pile_to_sell_from }
 import ./sight { Feature, look_alike, remembered_after_look, true_count, visibly_differs }
@@ -193,6 +193,16 @@ pub fn Day.act(edit self, action: Action) {
   // Nothing that it does counts as a sale, and a trick that's refused changes nothing.
   claim @stall.sold == old @stall.sold
   claim if fails { identical(self, old self) }
+
+  // It reaches only the pile where it stands, and puts back only what she would miss there.
+  claim every id: PileId {
+    (before, after) = (old @stall.piles[id], @stall.piles[id])
+    if after != before {
+      @monkey is some(spot)
+        and spot.pile() == id
+        and if action is :trick(:put_back) { is_restoring(before, after, @seller.memory.piles[id]) }
+    }
+  }
 
   // It can always get away with what it holds.
   claim if @phase is :distracted(_) and action is :dive {

@@ -1,7 +1,7 @@
 // Where the monkey can stand, and what each of its tricks does to the stall.
 import ./layout { Corner, PileId, Shelf }
-import ./pile { Part, Piles }
-import ./seller { Seller }
+import ./pile { Part, Pile, Piles }
+import ./seller { Impression, Seller }
 import ./sight { Feature, has_line_of_sight, is_in_view }
 import ./stall { Refusal, Stall }
 
@@ -80,15 +80,8 @@ pub fn perform(trick: Trick, spot: Spot, seller: Seller, edit stall: Stall) {
 
 // There's no time to choose, so a banana goes where she's likeliest to miss it.
 fn put_back(id: PileId, seller: Seller, edit stall: Stall) {
-  // It never makes a bunch fuller or a heap taller than she remembers, and it swaps a lime only for
-  // a banana that she misses.
   claim if succeeds {
-    (before, after, remembered) = (old stall.piles[id], stall.piles[id], seller.memory.piles[id])
-    after.bananas() == before.bananas() + 1
-      and after.left <= max(before.left, remembered.left)
-      and after.right <= max(before.right, remembered.right)
-      and after.height() <= max(before.height(), remembered.height)
-      and (after.limes == before.limes or after.loose <= remembered.height - remembered.limes)
+    is_restoring(old stall.piles[id], stall.piles[id], seller.memory.piles[id])
   }
 
   pile = stall.piles[id]
@@ -109,4 +102,14 @@ fn put_back(id: PileId, seller: Seller, edit stall: Stall) {
 
 fn is_short(seller: Seller, piles: Piles, feature: Feature) -> Bool {
   sight.actual(piles, feature) < seller.memory.recall(feature)
+}
+
+// The pile gains one banana. That doesn't make its bunch fuller or its heap taller than she
+// remembers, and a lime makes way only for a banana that she misses.
+pub spec fn is_restoring(before: Pile, after: Pile, remembered: Impression) -> Bool {
+  after.bananas() == before.bananas() + 1
+    and after.left <= max(before.left, remembered.left)
+    and after.right <= max(before.right, remembered.right)
+    and after.height() <= max(before.height(), remembered.height)
+    and (after.limes == before.limes or after.loose <= remembered.height - remembered.limes)
 }
