@@ -119,3 +119,16 @@ test "she's drawn at her corner, and the light shows what she can see from there
     }
   }
 }
+
+fn is_monkey_lit(frame: Frame) -> Bool {
+  not reckless
+    .cells_where(frame, style => style.color == fur and style.background == lit)
+    .is_empty()
+}
+
+test "a monkey on the scales or the crate stands in the light, since she can see it there" {
+  var today = Day.new(23)
+  today.call_customer()
+  for _ in 0..each(1, 2) { today.act(:step(:down)) }
+  expect is_monkey_lit(drawn(today))
+}
