@@ -132,3 +132,18 @@ test "a monkey on the scales or the crate stands in the light, since she can see
   for _ in 0..each(1, 2) { today.act(:step(:down)) }
   expect is_monkey_lit(drawn(today))
 }
+
+test "wherever the monkey stands, it's in the light just when staying there would give it away" {
+  for today in states_of_day(each(0..days)) {
+    spot = today.monkey else continue
+    if today.phase is :watching(_) { continue }
+    var later = copy today
+    later.pass_time(1m)
+    is_seen = later.giveaway() is some(:monkey(_))
+
+    frame = drawn(today)
+    top_of_spot = (spot_columns[spot.column] - 3, if spot.shelf is :upper { 3 } else { 11 })
+    expect is_monkey_lit(frame) == is_seen
+    expect reckless.cells_where(frame, style => style.background == lit).has(top_of_spot) == is_seen
+  }
+}
