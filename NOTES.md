@@ -20,7 +20,7 @@ SPEC.md is a brief, so these are decided here, and the owner may want them other
 - As a customer arrives, she sells one banana from the corner that she last looked from: off the side that faces her, of the nearest bunch in view that has one there. If neither has, she sells none.
 - A difference is one doubt whatever its size, and doubts never fade. She then remembers the thing as it now is, so putting it right is a new difference. She takes a pile that has sunk out of sight to be just one layer too low to see.
 - If the last look finds several differences, the one that looks largest to her is the giveaway, and of equals the first in reading order. If she sees the monkey, that is.
-- A monkey at a pile that she can't see isn't caught, and its bananas go to the stash. The scales and the crate are always in view.
+- A monkey at a pile that she can't see isn't seen either. Its bananas go to the stash, unless that look brings her fifth doubt.
 - When she takes back half of an odd stash, the odd banana stays with the monkey.
 - The crate has nine limes, and she doesn't count them. The monkey keeps its limes when it dives.
 - A heap is at most three layers high. S takes its bananas first, and then its limes.

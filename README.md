@@ -29,8 +29,9 @@ Each customer draws her to one of the four corners, and she looks from there whe
 - She can't see the corner diagonally across from her, or a pile that's behind a taller one. She does notice a pile that has sunk out of sight.
 - Of the other piles, she sees the height, and the side of the bunch that faces her.
 - She sees limes in the pile at her elbow, and in a pile that has no loose banana left to cover them.
+- She sees you at any pile that she can see, and always on the scales or the crate.
 
-What she would notice is red, and the bananas that she remembers but that are gone are outlines. Each difference that she notices is a doubt, and makes her likelier to go to its corner. The odds are beside each corner. At the fifth doubt, or if she sees you, the game marks what gave you away, and she takes back what you hold and half of your stash.
+The places that she can see are lit, and the rest are in shadow. What she would notice is red, and the bananas that she remembers but that are gone are outlines. Each difference that she notices is a doubt, and makes her likelier to go to its corner. The odds are beside each corner. At the fifth doubt, or if she sees you, the game marks what gave you away, and she takes back what you hold and half of your stash.
 
 ## What's proved
 - **Bananas.** Every banana is on the stall, sold, in hand or in the stash, and they always add up to what she set out in the morning. No lime is made or lost either.

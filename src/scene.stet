@@ -19,6 +19,7 @@ const dress = Color.numbered(68)
 const stall_left = 8
 const stall_width = 63
 const pile_width = 13
+const scales_width = 7
 const middles = [14, 28, 39, 50, 64]
 
 // The rows above a shelf's plank: the tallest pile, and the monkey on top of it.
@@ -37,6 +38,7 @@ pub fn draw(edit frame: Frame, today: Day) {
     frame.put(stall_left, floor_of(shelf), " ".repeat(stall_width), ink(chalk, wood))
   }
 
+  draw_light(edit frame, today)
   draw_scales_and_crate(edit frame, today.stall)
   marks = marked(today)
   for id in 0..pile_count {
@@ -95,16 +97,16 @@ fn draw_awning(edit frame: Frame) {
 fn draw_scales_and_crate(edit frame: Frame, stall: Stall) {
   middle = middles[scales.column]
   for row, text in ["╭──┬──╮", "▀▀ │ ▀▀", " ▄███▄ "] {
-    centered(edit frame, middle, floor_of(scales.shelf) - 3 + row, text, ink(faint))
+    centered(edit frame, middle, floor_of(scales.shelf) - 3 + row, text, ink(faint, lit))
   }
 
   floor = floor_of(crate.shelf)
   for row in 1..=3 {
-    centered(edit frame, middle, floor - row, "▐     ▌", ink(wood))
+    centered(edit frame, middle, floor - row, "▐     ▌", ink(wood, lit))
   }
 
   for lime in 0..min(stall.limes_in_crate, limes_in_a_crate) {
-    frame.put(middle - 2 + lime % 3 * 2, floor - 1 - lime / 3, "●", ink(green))
+    frame.put(middle - 2 + lime % 3 * 2, floor - 1 - lime / 3, "●", ink(green, lit))
   }
 
   centered(edit frame, middle, floor, "limes", ink(chalk, wood))
@@ -120,22 +122,30 @@ fn expectation(today: Day) -> Memory {
 
 // What she can see from her corner is lit, and the rest is in shadow.
 fn backdrop(today: Day, spot: Spot) -> Color {
-  id = spot.pile() else return night
-  if is_in_view(today.stall.piles, today.seller.corner, id) { lit } else { night }
+  if spot.is_exposed(today.stall.piles, today.seller.corner) { lit } else { night }
+}
+
+fn draw_light(edit frame: Frame, today: Day) {
+  for shelf in Shelf.all {
+    for column, middle in middles {
+      spot = Spot { shelf, column }
+      width = if spot.pile() is none { scales_width } else { pile_width }
+      top = floor_of(shelf) - headroom
+      fill(edit frame, middle - width / 2, top, width, headroom, backdrop(today, spot))
+    }
+  }
 }
 
 fn draw_pile(edit frame: Frame, today: Day, id: PileId, marks: [Feature]) {
   spot = Spot.of(id)
   middle = middles[spot.column]
   floor = floor_of(spot.shelf)
-  background = backdrop(today, spot)
   is_seen = is_in_view(today.stall.piles, today.seller.corner, id)
-  fill(edit frame, middle - pile_width / 2, floor - headroom, pile_width, headroom, background)
   portrait = Portrait {
     pile: today.stall.piles[id],
     remembered: expectation(today).piles[id],
     scale: :large,
-    background,
+    background: backdrop(today, spot),
     lit_sides: if is_seen { [today.seller.corner.side] } else { [] },
     marked: marks.map(feature => feature.aspect),
   }
