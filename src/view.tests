@@ -179,6 +179,22 @@ test "a monkey that's seen is marked itself" {
     and pointer(player.screen()) == (39, 10)
 }
 
+test "a sunken pile that she noticed isn't called unseen when something else gives the monkey away" {
+  var player = raiding()
+  player.press("{down}{right}s{left}{left}")
+  player.finish_raid()
+  screen = player.screen()
+  expect screen.contains("a monkey, in plain view") and screen.contains("Doubts ?····")
+  expect not screen.contains("unseen")
+}
+
+test "the pointer at the crate leaves the words beside it whole" {
+  var player = raiding()
+  player.press("{down}{down}")
+  player.finish_raid()
+  expect player.screen().count("out of sight") == 3
+}
+
 test "a key that's refused says why" {
   var player = raiding()
   player.press("{down}{left}e")
