@@ -147,3 +147,48 @@ test "wherever the monkey stands, it's in the light just when staying there woul
     expect reckless.cells_where(frame, style => style.background == lit).has(top_of_spot) == is_seen
   }
 }
+
+// The word for a difference, by whether there's less or more than she remembers.
+table word_for(aspect: sight.Aspect, is_less: Bool) -> Str {
+  :bunch(_) | true  => "gap"
+  :bunch(_) | false => "extra"
+  :height   | true  => "sunk"
+  :height   | false => "tall"
+  :limes    | _     => "lime"
+}
+
+// What belongs on the plank of a pile that has no pointer at it.
+fn true_words(today: Day, id: PileId) -> Text {
+  piles = today.stall.piles
+  (memory, noticed) = match today.phase {
+    :distracted(_) => (today.seller.memory, today.seller.differences(piles))
+    :watching(verdict) => (verdict.expected, verdict.noticed)
+  }
+
+  here = noticed.filter(feature => feature.pile == id)
+  if not here.is_empty() and today.giveaway() is none {
+    names = here.first_items(2).map(feature => {
+      Text(word_for(feature.aspect, sight.actual(piles, feature) < memory.recall(feature)))
+    })
+
+    return "{names.join(",")}!"
+  }
+
+  if is_in_view(piles, today.seller.corner, id) { return "" }
+  has_sunk = piles[id].height() < memory.piles[id].height
+  if has_sunk and here.is_empty() { "sunk, unseen" } else { "out of sight" }
+}
+
+test "the words on every plank are whole and true, however the day ends" {
+  seed = each(0..4 * days)
+  states = states_of_day(seed)
+  for today in if seed < days { states[..] } else { states.last_items(1) } {
+    lines = drawn(today).text().lines().map(line => line.pad_end(80).char_list())
+    for id in 0..pile_count {
+      middle = pile_columns[id % 4]
+      plank = lines[if id < 4 { 10 } else { 18 }][middle - 6..=middle + 6]
+      shown = plank.map(char => "{char}").join("")
+      if not shown.contains("THIS!") { expect shown.trim() == true_words(today, id) }
+    }
+  }
+}
