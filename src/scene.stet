@@ -8,7 +8,7 @@ import ./paint {
   alarm, centered, chalk, faint, fill, fur, green, ink, lit, night, red, wood, yellow,
 }
 import ./seller { Memory }
-import ./sight { Feature, is_in_view, visibly_differs }
+import ./sight { Feature, is_in_view, shows_change, visibly_differs }
 import ./stall { Stall, limes_in_a_crate }
 import ./words
 
@@ -83,7 +83,7 @@ fn point_at(edit frame: Frame, giveaway: Giveaway) {
   }
 
   style = ink(night, red, bold: true)
-  centered(edit frame, middles[spot.column], floor_of(spot.shelf), "▲▲ THIS! ▲▲", style)
+  centered(edit frame, middles[spot.column], floor_of(spot.shelf), "▲ THIS! ▲", style)
 }
 
 fn draw_awning(edit frame: Frame) {
@@ -156,10 +156,18 @@ fn draw_pile(edit frame: Frame, today: Day, id: PileId, marks: [Feature]) {
     labels = changes.first_items(2).map(change => Text(words.label(change))).join(",")
     centered(edit frame, middle, floor, " {labels}! ", ink(chalk, alarm, bold: true))
   } else if not is_seen {
-    has_sunk = portrait.pile.height() < portrait.remembered.height
-    label = if has_sunk { "sunk, unseen" } else { "out of sight" }
+    label = if has_sunk_unnoticed(today, id) { "sunk, unseen" } else { "out of sight" }
     centered(edit frame, middle, floor, label, ink(chalk, wood))
   }
+}
+
+// A pile can be unmarked and yet have been noticed, since a giveaway is the only thing marked.
+fn has_sunk_unnoticed(today: Day, id: PileId) -> Bool {
+  piles = today.stall.piles
+  remembered = expectation(today).piles[id].height
+  height = Feature { pile: id, aspect: :height }
+  piles[id].height() < remembered
+    and not shows_change(piles, today.seller.corner, height, remembered)
 }
 
 // The chance that she'll go to this corner next.
