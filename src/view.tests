@@ -203,6 +203,23 @@ test "a key that's refused says why" {
   expect not player.screen().contains("You have no lime.")
 }
 
+test "a monkey with four limes isn't told that a dive will free a paw" {
+  var player = raiding()
+  player.press("{down}{down}eeee{left}a")
+  expect player.screen().contains("All four paws hold limes. R puts one back at the crate.")
+  player.press("{right}r{left}a")
+  expect player.app.today.stall.in_hand == 1
+}
+
+test "a monkey isn't sent to an empty crate for a lime" {
+  var player = raiding()
+  for way in ["{up}{left}", "{up}{right}", left] { player.press("{down}{down}eee{way}sesese ") }
+
+  player.press("{down}{left}{left}e")
+  expect player.app.today.stall.limes_in_crate == 0
+  expect player.screen().contains("You have no lime, and the crate is empty.")
+}
+
 fn Player.sit_out_the_day(edit self) {
   while not @app.today.is_over() {
     @press("\r")
