@@ -194,6 +194,10 @@ pub fn Day.act(edit self, action: Action) {
   claim @stall.sold == old @stall.sold
   claim if fails { identical(self, old self) }
 
+  // It's told to stash bananas only if it holds some, and to fetch a lime only if there is one.
+  claim if fails :paws_full { @stall.in_hand > 0 }
+  claim if fails :no_lime { @stall.limes_in_crate > 0 }
+
   // It reaches only the pile where it stands, and puts back only what she would miss there.
   claim every id: PileId {
     (before, after) = (old @stall.piles[id], @stall.piles[id])
