@@ -30,9 +30,11 @@ spec fn all_limes(stall: Stall) -> Int {
 
 pub table Refusal | message: Str {
   paws_full       | "All four paws are full. Space stashes the bananas."
+  only_limes      | "All four paws hold limes. R puts one back at the crate."
   nothing_there   | "There's nothing left to take there."
   no_banana       | "You have no banana to put back."
   no_lime         | "You have no lime. Fetch one from the crate."
+  no_limes_left   | "You have no lime, and the crate is empty."
   no_room         | "There's no room for it there."
   no_pile         | "There's no pile here."
   nothing_missing | "Nothing missing here!"
@@ -46,12 +48,21 @@ pub fn Stall.new(piles: Piles) -> Stall {
 
 pub fn Stall.has_free_paw(self) -> Bool { @in_hand + @limes_in_hand < paws }
 
+// A dive frees only the paws that hold bananas.
+fn Stall.why_no_paw(self) -> Refusal {
+  if @in_hand > 0 { :paws_full } else { :only_limes }
+}
+
+fn Stall.why_no_lime(self) -> Refusal {
+  if @limes_in_crate > 0 { :no_lime } else { :no_limes_left }
+}
+
 pub fn Stall.steal(edit self, id: PileId, part: Part) {
   claim succeeds == ((old self).has_free_paw() and (old @piles[id]).bananas_in(part) > 0)
   claim if succeeds { @in_hand == old @in_hand + 1 } else { identical(self, old self) }
 
   if @piles[id].bananas_in(part) == 0 { fail Refusal.nothing_there }
-  if not @has_free_paw() { fail Refusal.paws_full }
+  if not @has_free_paw() { fail @why_no_paw() }
   @piles[id].remove_banana(part)
   @in_hand += 1
 }
@@ -67,20 +78,20 @@ pub fn Stall.turn_bunch(edit self, id: PileId) { @piles[id] = @piles[id].turned(
 
 pub fn Stall.fetch_lime(edit self) {
   if @limes_in_crate == 0 { fail Refusal.nothing_there }
-  if not @has_free_paw() { fail Refusal.paws_full }
+  if not @has_free_paw() { fail @why_no_paw() }
   @limes_in_crate -= 1
   @limes_in_hand += 1
 }
 
 pub fn Stall.return_lime(edit self) {
-  if @limes_in_hand == 0 { fail Refusal.no_lime }
+  if @limes_in_hand == 0 { fail @why_no_lime() }
   @limes_in_hand -= 1
   @limes_in_crate += 1
 }
 
 // Raises a pile by pushing a lime under it.
 pub fn Stall.prop(edit self, id: PileId) {
-  if @limes_in_hand == 0 { fail Refusal.no_lime }
+  if @limes_in_hand == 0 { fail @why_no_lime() }
   if not @piles[id].has_room(:heap) { fail Refusal.no_room }
   @piles[id].limes += 1
   @limes_in_hand -= 1
@@ -88,7 +99,7 @@ pub fn Stall.prop(edit self, id: PileId) {
 
 pub fn Stall.pull_lime(edit self, id: PileId) {
   if @piles[id].limes == 0 { fail Refusal.nothing_there }
-  if not @has_free_paw() { fail Refusal.paws_full }
+  if not @has_free_paw() { fail @why_no_paw() }
   @piles[id].limes -= 1
   @limes_in_hand += 1
 }
