@@ -25,12 +25,20 @@ pub type App {
   // The evening comes only once the day is over, and always has a page to show.
   claim if @screen is :evening(page) { @today.is_over() and page < @today.album.size }
 
+  // The pace lasts from one day to the next.
+  claim every method { @pace == old @pace }
+
   // No key takes time off the clock, or makes her turn round.
   claim every method except [pass_time, start_next_day] {
     if (old @today.phase) is :distracted(_) { @today.phase == old @today.phase }
   }
 
-pub fn App.new(seed: u32, pace: Pace = :brisk) -> App { App { pace, seed, today: Day.new(seed) } }
+pub fn App.new(seed: u32, pace: Pace = :brisk) -> App {
+  // The number that's shown is the number of the day that's played.
+  claim result.seed == seed and identical(result.today, Day.new(seed))
+
+  App { pace, seed, today: Day.new(seed) }
+}
 
 pub fn App.act(edit self, action: Action) {
   @refusal = none
@@ -74,5 +82,7 @@ pub fn App.replay_next_page(edit self) { @is_replaying = @move_in_album(1) }
 
 // Day 0 follows the last day that has a number.
 pub fn App.start_next_day(edit self) {
+  claim @seed == old @seed +% 1 and identical(@today, Day.new(@seed))
+
   self = App { ..App.new(@seed +% 1, @pace), screen: :market }
 }

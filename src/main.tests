@@ -1,4 +1,5 @@
 // These tests run the real main on a fake terminal. Time is simulated, so waiting takes no time.
+import clock { FakeRandom }
 import sockets { FakeSignals }
 import system { FakeEnv, FakeLog, FakeStdin, FakeStdout }
 import unix { FakeTerminal }
@@ -37,16 +38,31 @@ test "it says so if there's no terminal" {
   expect main() == 1 and Log.lines.any(line => line.contains("can't use the terminal"))
 }
 
+// Plays until the evening, and returns the number that it gives the day.
+fn day_played() -> Text {
+  // The monkey waits on the scales for longer than any customer stays, even at half speed.
+  Stdout.out.clear()
+  Stdin.after(1s, "\r\r\x1b[B")
+  Stdin.after(24s, "\r")
+  Stdin.after(25s, "\x1b")
+  expect main() == 0
+  output = Stdout.out.utf8_lossy()
+  (before, some(_)) = output.cut_text("'s haul") else panic("there was no evening")
+  before.cut_last(' ').1 else panic("the day has no number")
+}
+
 test "--seed chooses the day" {
   run_as_written()
   Env.trusts_arguments = true
-  Env.arguments = ["--seed", "23", "--relaxed"]
+  seed = each("0", "22", "23", "100000", "4294967295")
+  Env.arguments = ["--seed", seed, "--relaxed"]
+  expect day_played() == seed
+}
 
-  // The monkey waits on the scales for 12 seconds, which is the postman's 6 at half speed.
-  Stdin.after(1s, "\r\r\x1b[B")
-  Stdin.after(14s, "\r")
-  Stdin.after(15s, "\x1b")
-  expect main() == 0 and Stdout.out.contains("Day 23's haul")
+test "without --seed, the day is picked at random" with Random = FakeRandom {} {
+  run_as_written()
+  days = List.filled_by(3, _ => day_played())
+  expect Set.of(days).size == 3 and days.all(day => day.size <= 5)
 }
 
 test "the clock runs at full speed, unless --relaxed halves it" {
