@@ -208,10 +208,23 @@ pub fn Day.act(edit self, action: Action) {
     }
   }
 
-  // It can always get away with what it holds.
+  // With a paw free, it can take any banana from the pile where it stands.
+  claim if @phase is :distracted(_)
+      and (old @monkey) is some(spot)
+      and spot.pile() is some(id)
+      and action is :trick(:take_from(part))
+      and (old @stall.piles[id]).bananas_in(part) > 0
+      and old @stall.in_hand + old @stall.limes_in_hand < 4 {
+    succeeds
+      and @stall.in_hand == old @stall.in_hand + 1
+      and @stall.piles[id].bananas_in(part) == (old @stall.piles[id]).bananas_in(part) - 1
+  }
+
+  // It can always get away with what it holds, and keeps hold of its limes.
   claim if @phase is :distracted(_) and action is :dive {
     succeeds
       and @monkey is none
+      and @stall.limes_in_hand == old @stall.limes_in_hand
       and ((old @monkey) is none or @stall.stash == old @stall.stash + old @stall.in_hand)
   }
 

@@ -1,3 +1,4 @@
+import random
 import ./pile { Pile }
 
 const full: Piles = [Pile.full(3); 8]
@@ -42,6 +43,15 @@ test "bananas go back on her side first, then under the bunch, and then on the f
     pile = stall.piles[1]
     expect pile.left == 3 and pile.right == right and pile.loose == loose
   }
+}
+
+test "her side of a bunch is the one that faces the corner where she is now" {
+  var seller = Seller.new(full), rng = random.new(1), stall = Stall.new(full)
+  corner = each(Corner.all)
+  while seller.corner != corner { seller.walk(edit rng) }
+  for side in layout.Side.all { stall.steal(1, :bunch(side)) }
+  perform(:put_back, Spot.of(1), seller, edit stall)
+  expect stall.piles[1].bananas_in(:bunch(corner.side)) == 3
 }
 
 test "a banana that's put back takes the place of a lime" {

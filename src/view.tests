@@ -60,6 +60,12 @@ test "the keys move the monkey and work its tricks, with or without Caps Lock" {
   expect player.app.today.stall.stash == 4 and player.app.today.monkey is none
 }
 
+test "R puts a banana back, with or without Caps Lock" {
+  var player = raiding()
+  player.press("{down}{left}aa{each("r", "R")}")
+  expect player.app.today.stall.piles[1] == pile.Pile { left: 2, right: 3, loose: 3 }
+}
+
 test "she turns round when the customer's time is up, and the screen warns of it" {
   var player = raiding()
   player.wait(player.time_left() - 2100ms)
@@ -248,6 +254,8 @@ test "the day ends with the haul, and replays the stall beside the morning's" {
   player.press("{right}{left}{left}\r")
   player.wait(5s)
   expect player.screen().contains("AFTER customer 1 of 2")
+  player.press(right)
+  expect player.screen().contains("AFTER customer 2 of 2")
 }
 
 test "the evening's picture marks the difference that gave the monkey away" {
@@ -263,7 +271,7 @@ test "an honest day has an evening too, and N starts the next" {
   player.sit_out_the_day()
   player.press("\r")
   expect player.screen().contains("Empty Paws") and player.screen().contains("never suspected")
-  player.press("n")
+  player.press(each("n", "N"))
   expect player.app.seed == 24 and player.screen().contains("The market opens.")
 }
 
