@@ -55,6 +55,26 @@ test "the pictures are of the morning, and of the stall at each of her looks" {
   }
 }
 
+test "each picture says what she believed after that look, or just before the one that caught the monkey" {
+  states = reckless.states_of_day(each(0..days))
+  today = states[states.size - 1]
+  for page, look in states[1..].filter(state => state.phase is :watching(_)) {
+    memory = if look.giveaway() is none {
+      look.seller.memory
+    } else {
+      states[states.size - 2].seller.memory
+    }
+
+    believed = numbers_in(drawn(today, page)[19])
+    expect believed == [count_bananas(today.morning), memory.bananas()]
+
+    // Until she has a doubt, she thinks that only her own sales have left the stall.
+    if look.seller.doubts.is_empty() and look.giveaway() is none {
+      expect believed[1] == count_bananas(today.morning) - look.stall.sold
+    }
+  }
+}
+
 test "only the last picture marks a pile, and only the one that gave the monkey away" {
   today = end_of_day(each(0..days))
   for page in 0..today.album.size {
