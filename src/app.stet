@@ -51,6 +51,13 @@ pub fn App.pass_time(edit self, time: Duration) {
     @today.phase is :distracted(now) and now.time_left >= raid.time_left - time
   }
 
+  // Nor does the clock stand still: she has looked by then, or by twice that if it's relaxed.
+  claim if (old @today.phase) is :distracted(raid) and 0s <= raid.time_left <= raid.customer.time {
+    if time >= raid.time_left * (if @pace is :brisk { 1 } else { 2 }) {
+      @today.phase is :watching(_)
+    }
+  }
+
   @today.pass_time(time * @pace.percent / 100)
 }
 

@@ -148,6 +148,9 @@ pub fn Day.giveaway(self) -> Giveaway? {
 }
 
 pub fn Day.is_over(self) -> Bool {
+  // The day lasts until the monkey is caught, or she has looked after the tenth customer.
+  claim result == (@giveaway() is not none or @album.size == 10)
+
   @phase is :watching(verdict) and (verdict.giveaway is not none or @queue.is_empty())
 }
 
