@@ -29,6 +29,23 @@ test "she takes a pile that has sunk out of sight to be one layer too low to see
   expect seller.memory.piles[1].height == 2
 }
 
+// NOTES.md asks the owner about this test's rule, and the next one's.
+test "a pile that sank further than she guessed is a second doubt, from the other end" {
+  var stall = morning(), seller = standing_at(:upper_left)
+  (scoops, doubts) = each((1, 1), (2, 2), (3, 2))
+  for _ in 0..scoops { stall.steal(3, :heap) }
+  _ = seller.look(stall.piles)
+  seller.corner = :upper_right
+  _ = seller.look(stall.piles)
+  expect seller.doubts.size == doubts
+}
+
+test "a banana on top of a heap that she saw was all limes is noticed only at her elbow" {
+  bare: Piles = [Pile { left: 3, right: 3, loose: 0, limes: 3 }; 8]
+  covered: Piles = [Pile { left: 3, right: 3, loose: 1, limes: 2 }; 8]
+  expect Seller.new(bare).differences(covered) == [Feature { pile: 0, aspect: :limes }]
+}
+
 test "she notices a difference only once" (piles: Piles, corner: Corner) {
   var seller = standing_at(corner)
   _ = seller.look(piles)
