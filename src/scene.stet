@@ -9,7 +9,7 @@ import ./paint {
 }
 import ./seller { Memory }
 import ./sight { Feature, is_in_view, shows_change, visibly_differs }
-import ./stall { Stall, limes_in_a_crate }
+import ./stall { Stall }
 import ./words
 
 const scarf = Color.numbered(170)
@@ -105,7 +105,7 @@ fn draw_scales_and_crate(edit frame: Frame, stall: Stall) {
     centered(edit frame, middle, floor - row, "▐     ▌", ink(wood, lit))
   }
 
-  for lime in 0..min(stall.limes_in_crate, limes_in_a_crate) {
+  for lime in 0..stall.limes_in_crate {
     frame.put(middle - 2 + lime % 3 * 2, floor - 1 - lime / 3, "●", ink(green, lit))
   }
 

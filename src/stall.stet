@@ -5,7 +5,7 @@ import ./pile { Part, Pile, Piles, bananas_on }
 // A monkey has four paws, and each holds a banana or a lime.
 pub const paws = 4
 
-pub const limes_in_a_crate = 9
+const limes_in_a_crate = 9
 
 pub type Stall {
   pub readonly piles: Piles,

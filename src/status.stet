@@ -61,7 +61,7 @@ fn draw_counts(edit frame: Frame, today: Day) {
 
 fn draw_raid(edit frame: Frame, today: Day, raid: Raid, refusal: Refusal?) {
   is_late = raid.time_left <= warning_time
-  cells = max(raid.time_left.ms() * cells_per_second, 0).ceil_div(1000)
+  cells = (raid.time_left.ms() * cells_per_second).ceil_div(1000)
   line(edit frame, 1, 19, [
     ("{raid.time_left.float_seconds().to_fixed(1)}s".pad_start(5) + "  ", ink(chalk, bold: true)),
     ("■".repeat(cells), ink(if is_late { red } else { green })),
