@@ -1,31 +1,54 @@
 # Notes
 
 ## Open questions
-SPEC.md is a brief, so these are decided here, and the owner may want them otherwise.
-- **Does one noticed difference end the day?** No. Each is a doubt that makes its corner suspicious, and the fifth gives the monkey away. Being seen on the stall does so at once.
-- **What is "the last look" when she moves about?** She remembers each thing as she last saw it, from whichever corner. She built the display herself, so in the morning she knows all of it.
-- **What does being caught cost?** The day ends, and she recovers what's in hand and half the stash. She sells those off as bruised, so they count as sold.
-- **Should one sunken pile cost two doubts?** It can. When a pile sinks out of her sight, she takes it to be just one layer too low to see. If she later sees from the other end that it's lower still, that's a second doubt, though nobody has touched it since. It shows in red beforehand. She could instead remember only "lower than the pile in front", which would make emptying such a pile cheaper.
-- **Should she notice a banana on a heap that she saw was all limes?** She doesn't, except at her elbow, since she compares limes only where she can count them. She could instead notice that the green has been covered.
+The ticket for the week leaves these open. They're decided here, and the owner may want them otherwise.
+- **Which pace does the week after a resumed one have?** The resumed week's, whatever the options say, since N never changes the pace.
+- **When is it "during a week's day", for Esc?** Whenever the market is on the screen, from the morning until Enter brings the evening. On the title screen, in the evening and at the summary, Esc quits at once, even if the week isn't saved.
+- **Are Ctrl-C and Ctrl-Z "any other key"?** No. They interrupt and suspend the game even while it's asking.
 
 ## Rules that must always hold
 1. Every banana is on the stall, sold, in hand or in the stash, and the total never changes.
 2. She never notices what she can't see from where she stands. Two stalls that look the same from her corner get the same verdict, and leave her with the same memory.
 3. She notices every visible difference from her memory, and never one that isn't there. Her own sales don't count against me.
 4. When I'm caught, the game marks what gave me away, and it's something that she really saw.
-5. The more suspicious a corner is, the more often she checks it, and no corner is ever safe from a check.
+5. The more suspicious a corner is, the more often she checks it, and no corner is ever safe from a check. One of yesterday's doubts counts half as much as one of today's.
 6. I can touch the stall only while her back is turned, and she doesn't look before the clock runs out.
+7. The hauls of a week's finished days always equal what the troop has eaten plus the larder. No day counts twice.
+8. A resumed week plays exactly as it would have from that morning if I'd never quit.
+9. Only what she noticed follows her into tomorrow. A theft that she never saw changes nothing that she does.
 
 ## Other rules that a player would notice
+### Any day
 - Between customers the game waits for Enter. Her next corner is drawn only then, and may be the same one.
 - The ten customers come in a random order, and each holds her for a time of their own, from 5 to 11 seconds. The screen warns for the last 2.
 - As a customer arrives, she sells one banana from the corner that she last looked from: off the side that faces her, of the nearest bunch in view that has one there. If neither has, she sells none.
-- A difference is one doubt whatever its size, and doubts never fade. She then remembers the thing as it now is, so putting it right is a new difference.
+- She remembers each thing as she last saw it, from whichever corner. She built the display herself, so in the morning she knows all of it.
+- One noticed difference doesn't end the day. It's one doubt whatever its size, and doubts last all day. She then remembers the thing as it now is, so putting it right is a new difference.
+- One sunken pile can cost two doubts. When it sinks out of her sight, she takes it to be just one layer too low to see, and finding later that it's lower still is a second doubt. That shows in red beforehand.
+- She notices a banana on a heap that she saw was all limes only at her elbow, since she compares limes only where she can count them.
 - If the last look finds several differences, the one that looks largest to her is the giveaway, and of equals the first in reading order. If she sees the monkey, that is.
-- A monkey at a pile that she can't see isn't seen either. Its bananas go to the stash, unless that look brings her fifth doubt.
-- When she takes back half of an odd stash, the odd banana stays with the monkey.
+- After a look, ← and → step through the words for all that she noticed: the giveaway first, and the rest in reading order. They stop at each end, and move neither the pointer nor the red.
+- A monkey at a pile that she can't see isn't seen either. Its bananas go to the stash, unless that look brings the doubt that catches it.
+- Being caught ends the day, and she recovers what's in hand and half the stash. She sells those off as bruised, so they count as sold. An odd banana stays with the monkey.
 - The crate has nine limes, and she doesn't count them. The monkey keeps its limes when it dives, so only R at the crate or E at a pile frees those paws.
 - A heap is at most three layers high. S takes its bananas first, and then its limes.
 - R puts a banana where she remembers more: on her side of the bunch, or else in the heap (in place of a lime, if the heap is tall enough but has fewer bananas than she believes), or else on the far side. If nothing's missing there, it's refused.
 - The game pauses while the terminal is smaller than 80 by 24.
-- In the evening, the picture replays the day, ← and → step through it, and N starts the day with the next number. Nothing is saved.
+- In the evening, the picture replays the day, ← and → step through it, and after a single day N starts the one with the next number. Day 0 follows day 4294967295.
+
+### A week
+- Week S is Monday to Friday, with the fresh stalls and the customers of days S to S+4.
+- At the look that ends a day, its haul goes into the larder, which starts empty. The troop then eats 15, 20, 25, 30 or 35, and the rest keeps. If there's too little, they eat it all and the week is lost. Five full suppers win it. Being caught never touches the larder.
+- The market shows the larder as it was that morning, even after the last look. Bananas in hand don't count toward tonight until they're stashed.
+- The fifth doubt catches you on Monday and Tuesday, the fourth on Wednesday and Thursday, and the third on Friday. The meter starts each day empty.
+- Each of yesterday's doubts, including all from the last look, gives its corner one extra lot all day. Older doubts give none, and Monday has none.
+- N in the evening brings the next morning, or the summary once the week is over. N there starts week S+5 afresh.
+- During a week's day Esc asks first. Y quits, and any other key only dismisses the question. The clock runs on, and the question outlasts her look.
+- The best finished week at each pace has the most full suppers, then the largest total haul, and then is the earlier. The summary's best counts the week that it sums up. Without `--save`, it's the best since the game was started.
+
+### Saving
+- `--save FILE` needs `--week`, and saves at the look that ends each day. Nothing else is ever written.
+- An unfinished saved week resumes on the morning after its last finished day, with its own number and pace. With a finished week or no file, the options choose a new week.
+- A file that's unreadable, or isn't a possible save, is left untouched, and the game exits with 1. A save is impossible if its suppers break the rules above, a haul is more than that day's stall could give, its doubts don't fit its catch, or a best week is unfinished, at the wrong pace or beaten by the saved one. Whether anyone is quick enough for its hauls isn't judged.
+- If saving fails, the screen says so until the next morning, and play goes on. The previous save stays whole, and the next save that works catches up.
+- If two games share a file, it holds the week of whichever saved last, and the best weeks of both. If it stops being a possible save during play, it's left untouched and saving fails.

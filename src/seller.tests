@@ -29,7 +29,6 @@ test "she takes a pile that has sunk out of sight to be one layer too low to see
   expect seller.memory.piles[1].height == 2
 }
 
-// NOTES.md asks the owner about this test's rule, and the next one's.
 test "a pile that sank further than she guessed is a second doubt, from the other end" {
   var stall = morning(), seller = standing_at(:upper_left)
   (scoops, doubts) = each((1, 1), (2, 2), (3, 2))
