@@ -1,5 +1,6 @@
 // The end of the day: the haul, and the stall before and after.
 import extra/tui { Color, Frame }
+import ./customers { Customer }
 import ./day { Day, Snapshot }
 import ./fruit { Portrait }
 import ./layout { pile_count, piles_per_shelf }
@@ -44,7 +45,7 @@ pub fn draw(edit frame: Frame, today: Day, seed: u32, page: Size) {
 
   is_last = page == today.album.size - 1
   culprit = if is_last and today.giveaway() is some(:difference(feature)) { feature } else { none }
-  title = "AFTER customer {page + 1} of {today.album.size}"
+  title = "AFTER customer {page + 1} of {Customer.all.size}"
   draw_picture(edit frame, after_left, title, today.album[page], culprit)
 
   stall = today.stall

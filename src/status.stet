@@ -122,7 +122,8 @@ fn story(today: Day, verdict: Verdict) -> (Text, Text) {
 
   if verdict.noticed.first() is some(feature) {
     count = verdict.noticed.size.with_noun("difference", "differences")
-    headline = "\"Hm. That's odd.\" She notices {count}, and will be back to check:"
+    plan = if today.is_over() { "but it's closing time" } else { "and will be back to check" }
+    headline = "\"Hm. That's odd.\" She notices {count}, {plan}:"
     return (headline, "{words.describe(feature, piles, verdict.expected)}.")
   }
 

@@ -233,6 +233,23 @@ fn Player.sit_out_the_day(edit self) {
   }
 }
 
+test "she'll be back to check after the ninth customer, but not after the tenth" {
+  var player = Player.new()
+  customer = each(9, 10)
+  for _ in 1..customer {
+    player.press("\r")
+    player.app.pass_time(1m)
+  }
+
+  player.press("\r{down}")
+  corner = player.app.today.seller.corner
+  if corner.shelf is :lower { player.press(down) }
+  player.press(if corner.side is :left { "{left}{left}s " } else { "{right}{right}s " })
+  player.finish_raid()
+  expect player.screen().contains("She notices 1 difference")
+  expect player.screen().contains("will be back to check") == (customer == 9)
+}
+
 test "the day ends with the haul, and replays the stall beside the morning's" {
   var player = raiding()
   player.press("{down}{down}e{up}{right}{right}aaa {down}{left}se ")
@@ -244,18 +261,18 @@ test "the day ends with the haul, and replays the stall beside the morning's" {
   expect screen.contains("Day 23's haul: 2 bananas")
     and screen.contains("Caught in the open. She got 2 back.")
   expect screen.contains("BEFORE") and screen.contains("Really: 70 bananas and 0 limes.")
-  expect screen.contains("AFTER customer 1 of 2")
+  expect screen.contains("AFTER customer 1 of 10")
     and screen.contains("Really: 65 bananas and 1 lime.")
   expect screen.contains("She believes in 69 bananas.")
   expect screen.contains("64 on the stall + 4 sold + 2 in the stash = 70.")
 
   player.wait(5s)
-  expect player.screen().contains("AFTER customer 2 of 2")
+  expect player.screen().contains("AFTER customer 2 of 10")
   player.press("{right}{left}{left}\r")
   player.wait(5s)
-  expect player.screen().contains("AFTER customer 1 of 2")
+  expect player.screen().contains("AFTER customer 1 of 10")
   player.press(right)
-  expect player.screen().contains("AFTER customer 2 of 2")
+  expect player.screen().contains("AFTER customer 2 of 10")
 }
 
 test "the evening's picture marks the difference that gave the monkey away" {
