@@ -19,6 +19,8 @@ pub type App {
   pub readonly screen: Screen = :title,
   // Why the last key did nothing.
   pub readonly refusal: Refusal? = none,
+  // Which of the last look's findings is put into words.
+  pub readonly finding: Size = 0,
   // Whether the album's pages are turning by themselves.
   pub readonly is_replaying: Bool = false,
 }
@@ -63,13 +65,18 @@ pub fn App.pass_time(edit self, time: Duration) {
 
 // What Enter does. It doesn't leave the evening, so that one press too many can't lose the picture.
 pub fn App.go_on(edit self) {
-  @refusal = none
+  (@refusal, @finding) = (none, 0)
   match @screen {
     :title => @screen = :market
     :market if @today.is_over() => (@screen, @is_replaying) = (:evening(0), true)
     :market => @today.call_customer()
     :evening(_) => {}
   }
+}
+
+pub fn App.move_in_findings(edit self, steps: Int) {
+  :watching(verdict) = @today.phase else return
+  if 0 <= @finding + steps < verdict.findings().size { @finding += steps }
 }
 
 // Returns false if the album has no such page.

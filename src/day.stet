@@ -22,14 +22,28 @@ const skylines: List<[Count; 4]> = [
   [3, 3, 2, 2],
 ]
 
-pub type Giveaway = monkey(Spot) | difference(Feature)
+// Something that she sees is wrong.
+pub type Finding = monkey(Spot) | difference(Feature)
 
 // What came of a look. `expected` is her memory from just before it.
 pub data Verdict {
   expected: Memory,
   noticed: List<Feature> = [],
-  giveaway: Giveaway? = none,
+  giveaway: Finding? = none,
   recovered: Size = 0,
+}
+
+// All that the look found, with the giveaway first.
+pub fn Verdict.findings(self) -> List<Finding> {
+  claim if @giveaway is some(giveaway) { result.first() == giveaway }
+  claim every feature in @noticed { result.has(:difference(feature)) }
+  claim every finding in result {
+    finding == @giveaway or (finding is :difference(feature) and @noticed.has(feature))
+  }
+
+  differences = @noticed.map(feature => Finding.difference(feature))
+  giveaway = @giveaway else return differences
+  [giveaway] + differences.filter(finding => finding != giveaway)
 }
 
 pub data Raid { customer: Customer, time_left: Duration, bought_from: PileId? }
@@ -143,7 +157,7 @@ pub fn Day.new(seed: Int) -> Day {
   Day { stall: Stall.new(piles), seller, phase, morning: piles, queue, rng }
 }
 
-pub fn Day.giveaway(self) -> Giveaway? {
+pub fn Day.giveaway(self) -> Finding? {
   if @phase is :watching(verdict) { verdict.giveaway } else { none }
 }
 
@@ -274,10 +288,10 @@ fn Day.turn_round(edit self) {
 
   expected = @seller.memory
   noticed = @seller.look(@stall.piles)
-  giveaway: Giveaway? = if @monkey is some(spot) and spot.is_exposed(@stall.piles, @seller.corner) {
+  giveaway: Finding? = if @monkey is some(spot) and spot.is_exposed(@stall.piles, @seller.corner) {
     :monkey(spot)
   } else if @seller.doubts.size >= max_doubts {
-    most_glaring(noticed, expected, @seller.memory).map(feature => Giveaway.difference(feature))
+    most_glaring(noticed, expected, @seller.memory).map(feature => Finding.difference(feature))
   } else {
     none
   }

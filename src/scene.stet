@@ -1,6 +1,6 @@
 // Draws the stall, with the awning above it and the seller and the monkey at it.
 import extra/tui { Color, Frame }
-import ./day { Day, Giveaway }
+import ./day { Day, Finding }
 import ./fruit { Portrait, top_row }
 import ./layout { Corner, PileId, Shelf, Side, pile_count }
 import ./monkey { Spot, crate, scales }
@@ -76,7 +76,7 @@ fn marked(today: Day) -> List<Feature> {
   }
 }
 
-fn point_at(edit frame: Frame, giveaway: Giveaway) {
+fn point_at(edit frame: Frame, giveaway: Finding) {
   spot = match giveaway {
     :monkey(spot) => spot
     :difference(feature) => Spot.of(feature.pile)

@@ -11,11 +11,11 @@ import ./words
 // The clock's bar loses this many cells each second.
 const cells_per_second = 6
 
-pub fn draw(edit frame: Frame, today: Day, refusal: Refusal?) {
+pub fn draw(edit frame: Frame, today: Day, refusal: Refusal?, finding: Size) {
   draw_counts(edit frame, today)
   match today.phase {
     :distracted(raid) => draw_raid(edit frame, today, raid, refusal)
-    :watching(verdict) => draw_verdict(edit frame, today, verdict)
+    :watching(verdict) => draw_verdict(edit frame, today, verdict, finding)
   }
 
   draw_keys(edit frame, 22, [
@@ -92,11 +92,16 @@ fn advice(today: Day, raid: Raid) -> Text {
   }
 }
 
-fn draw_verdict(edit frame: Frame, today: Day, verdict: Verdict) {
-  (headline, detail) = story(today, verdict)
+fn draw_verdict(edit frame: Frame, today: Day, verdict: Verdict, finding: Size) {
+  (headline, detail) = story(today, verdict, finding)
   color = if verdict.giveaway is none and verdict.noticed.is_empty() { green } else { red }
   frame.put(1, 19, headline, ink(color, bold: true))
   frame.put(1, 20, detail, ink(chalk))
+  count = verdict.findings().size
+  if count > 1 {
+    frame.put(66, 20, "← {finding + 1} of {count} →", ink(yellow, bold: true))
+  }
+
   prompt = if today.is_over() { "Enter ends the day." } else { "Enter brings the next customer." }
   loss = if verdict.recovered > 0 {
     "Her broom knocks down {verdict.recovered} of your bananas. "
@@ -107,24 +112,18 @@ fn draw_verdict(edit frame: Frame, today: Day, verdict: Verdict) {
   frame.put(1, 21, "{loss}{prompt}", ink(yellow))
 }
 
-fn story(today: Day, verdict: Verdict) -> (Text, Text) {
-  piles = today.stall.piles
+// A headline and its detail, which are about the look's finding at `at` if it found anything.
+fn story(today: Day, verdict: Verdict, at: Size) -> (Text, Text) {
   corner = today.seller.corner.title
-  if verdict.giveaway is some(giveaway) {
+  findings = verdict.findings()
+  if not findings.is_empty() {
     return (
-      "\"THIEF!\" This is what gave you away:",
-      match giveaway {
+      exclamation(today, verdict, at),
+      match findings[at] {
         :monkey(_) => "a monkey, in plain view from the {corner}."
-        :difference(feature) => "{words.describe(feature, piles, verdict.expected)}."
+        :difference(feature) => "{words.describe(feature, today.stall.piles, verdict.expected)}."
       },
     )
-  }
-
-  if verdict.noticed.first() is some(feature) {
-    count = verdict.noticed.size.with_noun("difference", "differences")
-    plan = if today.is_over() { "but it's closing time" } else { "and will be back to check" }
-    headline = "\"Hm. That's odd.\" She notices {count}, {plan}:"
-    return (headline, "{words.describe(feature, piles, verdict.expected)}.")
   }
 
   if today.customers_so_far() == 0 {
@@ -139,4 +138,14 @@ fn story(today: Day, verdict: Verdict) -> (Text, Text) {
       "You keep very, very still, and she can't see you from the {corner}."
     },
   )
+}
+
+fn exclamation(today: Day, verdict: Verdict, at: Size) -> Text {
+  if verdict.giveaway is not none {
+    return "\"THIEF!\" {if at == 0 { "This is what gave you away" } else { "She also noticed this" }}:"
+  }
+
+  count = verdict.noticed.size.with_noun("difference", "differences")
+  plan = if today.is_over() { "but it's closing time" } else { "and will be back to check" }
+  "\"Hm. That's odd.\" She notices {count}, {plan}:"
 }

@@ -2,7 +2,7 @@ import ./reckless { count_bananas, days, numbers_in, states_of_day }
 
 fn drawn(today: Day) -> Text {
   var frame = paint.blank_screen()
-  draw(edit frame, today, none)
+  draw(edit frame, today, none, 0)
   frame.text()
 }
 
@@ -29,10 +29,22 @@ test "the top line has a mark for each doubt, up to the fifth" {
 test "the words under the stall are about the giveaway" {
   today = reckless.end_of_day(each(0..days))
   :watching(verdict) = today.phase else panic("the day isn't over")
-  (headline, detail) = story(today, verdict)
+  (headline, detail) = story(today, verdict, 0)
   expect headline.contains("THIEF!") == (verdict.giveaway is not none)
   if verdict.giveaway is some(:difference(feature)) {
     expect detail == "{words.describe(feature, today.stall.piles, verdict.expected)}."
+  }
+}
+
+test "each difference that she noticed has its words once, after a monkey that she saw" {
+  for today in states_of_day(each(0..days)) {
+    :watching(verdict) = today.phase else continue
+    var told = List.filled_by(verdict.findings().size, at => story(today, verdict, at).1)
+    if verdict.giveaway is some(:monkey(_)) { expect told.remove(0).starts_with("a monkey") }
+    noticed = verdict.noticed.map(
+      feature => "{words.describe(feature, today.stall.piles, verdict.expected)}."
+    )
+    expect told.sorted() == noticed.sorted()
   }
 }
 

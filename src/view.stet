@@ -56,6 +56,12 @@ pub fn show(edit app: App) {
 }
 
 fn play(edit app: App) {
+  if app.today.phase is :watching(_) {
+    if ui.is_pressed(:left) { app.move_in_findings(-1) }
+    if ui.is_pressed(:right) { app.move_in_findings(1) }
+    return
+  }
+
   ui.intercept_keys(event => {
     :key(key, :plain) = event else return false
     action = action_for(key) else return false
@@ -63,7 +69,7 @@ fn play(edit app: App) {
     true
   })
 
-  if app.today.phase is :distracted(_) and ui.every("clock", tick) { app.pass_time(tick) }
+  if ui.every("clock", tick) { app.pass_time(tick) }
 }
 
 fn browse(edit app: App) {
@@ -79,7 +85,7 @@ fn screen(app: App) -> Frame {
     :title => title.draw(edit frame)
     :market => {
       scene.draw(edit frame, app.today)
-      status.draw(edit frame, app.today, app.refusal)
+      status.draw(edit frame, app.today, app.refusal, app.finding)
     }
     :evening(page) => evening.draw(edit frame, app.today, app.seed, page)
   }

@@ -185,6 +185,51 @@ test "a monkey that's seen is marked itself" {
     and pointer(player.screen()) == (39, 10)
 }
 
+// Takes one banana from each side of every bunch.
+const pluck_every_bunch = "{down}{left}ad{left}ad {down}{right}ad{right}ad "
+  + "{down}{down}{left}ad{left}ad {down}{down}{right}ad{right}ad "
+
+test "the arrows step through all that she noticed, and the pointer stays at the giveaway" {
+  var player = raiding()
+  player.press(pluck_every_bunch)
+  player.finish_raid()
+  player.press(left)
+  piles = [
+    "outer top left", "inner top left", "inner top right", "outer bottom left", "inner bottom left",
+  ]
+  for at, name in piles {
+    screen = player.screen()
+    expect screen.contains("the {name} pile showed") and screen.contains("← {at + 1} of 5 →")
+    expect screen.contains("gave you away") == (at == 0) and pointer(screen) == (14, 10)
+    player.press(right)
+  }
+
+  expect player.screen().contains("5 of 5")
+  player.press(left)
+  expect player.screen().contains("the outer bottom left pile")
+}
+
+test "a monkey that's seen comes before the look's doubts" {
+  var player = raiding()
+  player.press("{down}{left}a")
+  player.finish_raid()
+  expect player.screen().contains("a monkey, in plain view") and player.screen().contains("1 of 2")
+  player.press(right)
+  expect player.screen().contains("the inner top left pile showed 3 bananas, and now shows 2.")
+}
+
+test "the arrows step through doubts that don't catch the monkey, and each look starts at its first" {
+  var player = raiding()
+  player.press("{down}{left}a{down}a ")
+  player.finish_raid()
+  player.press(right)
+  expect player.screen().contains("the inner bottom left pile") and pointer(player.screen()) is none
+  player.press("\r{down}")
+  player.finish_raid()
+  expect player.screen().contains("a monkey, in plain view")
+    and not player.screen().contains("1 of 1")
+}
+
 test "a sunken pile that she noticed isn't called unseen when something else gives the monkey away" {
   var player = raiding()
   player.press("{down}{right}s{left}{left}")
