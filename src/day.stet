@@ -6,12 +6,9 @@ import ./customers { Customer }
 import ./layout { PileId }
 import ./monkey { Direction, Spot, Trick, is_in_sight, is_restoring, scales }
 import ./pile { Count, Pile, Piles, bananas_on }
-import ./seller { Memory, Seller, draw_lot, pile_to_sell_from }
+import ./seller { Memory, Seller, Wariness, draw_lot, pile_to_sell_from }
 import ./sight { Feature, look_alike, remembered_after_look, true_count, visibly_differs }
 import ./stall { Stall }
-
-// The doubt that gives the monkey away.
-pub const max_doubts = 5
 
 // The heights of a shelf's piles. Every pile can be seen from at least one end.
 const skylines: List<[Count; 4]> = [
@@ -117,8 +114,11 @@ pub type Day {
     }
   }
 
-  // The fifth doubt always ends the day, and nothing changes once it's over.
-  claim @seller.doubts.size < max_doubts
+  // She's just as wary all day.
+  claim every method { @seller.wariness == old @seller.wariness }
+
+  // The day always ends when her patience does, and nothing changes once it's over.
+  claim @seller.doubts.size < @seller.wariness.patience
     or (@phase is :watching(verdict) and verdict.giveaway is not none)
   claim every method {
     if (old self).is_over() { identical(self, old self) }
@@ -134,7 +134,9 @@ pub type Day {
     if @album.last() is some(page) { page.piles == @stall.piles } else { verdict.giveaway is none }
   }
 
-pub fn Day.new(seed: Int) -> Day {
+pub fn Day.new(seed: Int, wariness: Wariness = Wariness {}) -> Day {
+  claim result.seller.wariness == wariness and not result.is_over()
+
   // She starts with no doubts, and with all her bananas on the stall just as she remembers them.
   claim result.stall.piles == result.morning and result.seller.doubts.is_empty()
   claim every feature: Feature {
@@ -152,7 +154,7 @@ pub fn Day.new(seed: Int) -> Day {
 
   var queue: List<Customer> = copy Customer.all
   rng.shuffle(edit queue)
-  seller = Seller.new(piles)
+  seller = Seller.new(piles, wariness)
   phase = Phase.watching(Verdict { expected: seller.memory })
   Day { stall: Stall.new(piles), seller, phase, morning: piles, queue, rng }
 }
@@ -290,7 +292,7 @@ fn Day.turn_round(edit self) {
   noticed = @seller.look(@stall.piles)
   giveaway: Finding? = if @monkey is some(spot) and spot.is_exposed(@stall.piles, @seller.corner) {
     :monkey(spot)
-  } else if @seller.doubts.size >= max_doubts {
+  } else if @seller.doubts.size >= @seller.wariness.patience {
     most_glaring(noticed, expected, @seller.memory).map(feature => Finding.difference(feature))
   } else {
     none
@@ -335,14 +337,14 @@ spec fn is_honest_look(before: Seller, after: Seller, piles: Piles, verdict: Ver
     }
 }
 
-// If she sees the monkey, that's the giveaway. Otherwise it takes five doubts, and the giveaway is
-// the difference that looked largest to her.
+// If she sees the monkey, that's the giveaway. Otherwise her patience has to run out, and the
+// giveaway is the difference that looked largest to her.
 spec fn is_right_giveaway(monkey: Spot?, her: Seller, piles: Piles, verdict: Verdict) -> Bool {
   if monkey is some(spot) and is_in_sight(spot, piles, her.corner) {
     return verdict.giveaway == :monkey(spot)
   }
 
-  if her.doubts.size < 5 { return verdict.giveaway is none }
+  if her.doubts.size < her.wariness.patience { return verdict.giveaway is none }
   verdict.giveaway is some(:difference(feature))
     and verdict.noticed.has(feature)
     and every other in verdict.noticed {

@@ -1,10 +1,10 @@
 import ./layout { Corner }
 
 // A day whose first customer has drawn her to the top left.
-fn first_raid() -> Day {
+fn first_raid(patience: seller.Patience = 5) -> Day {
   var seed = 0
   loop {
-    var day = Day.new(seed)
+    var day = Day.new(seed, Wariness { patience })
     day.call_customer()
     if day.seller.corner is :upper_left
         and day.morning[..3].all(pile => pile.height() == 3)
@@ -102,6 +102,21 @@ test "the fifth doubt gives the monkey away, and the most glaring difference is 
   expect day.phase == before.phase
 }
 
+test "the monkey is caught just when her doubts reach her patience" {
+  patience = each(3, 4, 5)
+  doubts = each(2..=5)
+  var day = first_raid(patience)
+  for id in [0, 1, 2, 4, 5].first_items(doubts) { day.visit(id, [pluck]) }
+  day.pass_time(1m)
+  expect day.seller.doubts.size == doubts and day.is_over() == (doubts >= patience)
+}
+
+test "her wariness changes neither the stall nor the customers" (seed: Int, wariness: Wariness) {
+  (wary, fresh) = (Day.new(seed, wariness), Day.new(seed))
+  expect wary.morning == fresh.morning and wary.queue == fresh.queue
+  expect fresh.seller.wariness == Wariness { patience: 5, yesterday: [] }
+}
+
 test "of equal differences the first in reading order is marked" {
   var day = first_raid()
   for id in [5, 4, 2, 1, 0] { day.visit(id, [pluck]) }
@@ -135,6 +150,21 @@ test "for the rest of the day, she goes most often to the corner that she has do
   for at, expected in [2250, 450, 450, 450] { expect (visits[at] - expected).abs() < 100 }
 }
 
+test "yesterday's doubts draw her all day" {
+  var visits = [0; 4]
+  for seed in 0..350 {
+    var day = Day.new(seed, Wariness { yesterday: [:upper_left, :lower_right, :upper_left] })
+    while not day.is_over() {
+      day.call_customer()
+      visits[Int(day.seller.corner)] += 1
+      day.pass_time(1m)
+    }
+  }
+
+  // The corners have three, one, one and two lots, in 3,500 draws.
+  for at, expected in [1500, 500, 500, 1000] { expect (visits[at] - expected).abs() < 100 }
+}
+
 type Event = act(Action) | wait(u8) | customer
 
 test "whatever happens, the bananas add up" (seed: Int, events: List<Event>) {
@@ -151,6 +181,6 @@ test "whatever happens, the bananas add up" (seed: Int, events: List<Event>) {
 
     stall = day.stall
     expect bananas_on(stall.piles) + stall.sold + stall.in_hand + stall.stash == total
-    expect day.seller.doubts.size < max_doubts or day.giveaway() is not none
+    expect day.seller.doubts.size < 5 or day.giveaway() is not none
   }
 }

@@ -66,7 +66,18 @@ pub fn Memory.bananas(self) -> Int {
   @piles.sum(pile => pile.left + pile.right + max(pile.height - pile.limes, 0))
 }
 
+// Which of the day's doubts gives the monkey away.
+pub type Patience = Int where 3 <= it <= 5
+
+// How she feels as a day begins. The defaults are those of a single day.
+pub data Wariness {
+  patience: Patience = 5,
+  // The corner of each doubt that she had the day before.
+  yesterday: List<Corner> = [],
+}
+
 pub type Seller {
+  pub readonly wariness: Wariness = Wariness {},
   pub readonly corner: Corner = :upper_left,
   pub readonly memory: Memory,
   // Every difference that she has noticed today.
@@ -74,7 +85,9 @@ pub type Seller {
 }
 
 // She built the display, so she starts out knowing all of it.
-pub fn Seller.new(piles: Piles) -> Seller { Seller { memory: Memory.of(piles) } }
+pub fn Seller.new(piles: Piles, wariness: Wariness = Wariness {}) -> Seller {
+  Seller { wariness, memory: Memory.of(piles) }
+}
 
 // What she would notice if she turned round now.
 pub fn Seller.differences(self, piles: Piles) -> List<Feature> {
@@ -138,19 +151,20 @@ pub fn Seller.look(edit self, piles: Piles) -> List<Feature> {
   noticed
 }
 
+// A corner's extra lots: two for each of today's doubts, and one for each of yesterday's.
 pub fn Seller.suspicion(self, corner: Corner) -> Size {
   // The piles are numbered in pairs, in the order of the corners.
-  claim result == @doubts.count(feature => feature.pile / 2 == Int(corner))
+  claim result
+    == 2 * @doubts.count(feature => feature.pile / 2 == Int(corner))
+      + @wariness.yesterday.count(doubted => doubted == corner)
 
-  @doubts.count(feature => corner_of(feature.pile) == corner)
+  2 * @doubts.count(feature => corner_of(feature.pile) == corner)
+    + @wariness.yesterday.count(doubted => doubted == corner)
 }
 
-// She draws her next corner from these, in which each corner is once, and twice more for each
-// doubt.
+// She draws her next corner from these, in which each corner is once, and more if it's suspicious.
 pub fn Seller.lots(self) -> List<Corner> {
-  claim every corner: Corner {
-    result.count(lot => lot == corner) == 1 + 2 * @suspicion(corner)
-  }
+  claim every corner: Corner { result.count(lot => lot == corner) == 1 + @suspicion(corner) }
 
   // No corner is ever safe, and raising her suspicion of one never pays.
   claim every corner: Corner { result.has(corner) }
@@ -163,7 +177,7 @@ pub fn Seller.lots(self) -> List<Corner> {
   }
 
   suspects = @doubts.map(feature => corner_of(feature.pile))
-  Corner.all + suspects + suspects
+  Corner.all + suspects + suspects + @wariness.yesterday
 }
 
 pub fn Seller.walk(edit self, edit rng: Rng) {

@@ -1,7 +1,7 @@
 // The lines around the stall: the count of bananas, the clock, the story so far and the keys.
 import extra/tui { Frame, Style }
 import ./customers { Customer }
-import ./day { Day, Raid, Verdict, max_doubts }
+import ./day { Day, Raid, Verdict }
 import ./paint { chalk, faint, fill, green, ink, line, lit, red, screen_columns, yellow }
 import ./pile { bananas_on }
 import ./scene { warning_time }
@@ -45,7 +45,8 @@ pub fn draw_keys(edit frame: Frame, row: Int, keys: [(Str, Str)]) {
 
 fn draw_counts(edit frame: Frame, today: Day) {
   stall = today.stall
-  doubts = min(today.seller.doubts.size, max_doubts)
+  patience = today.seller.wariness.patience
+  doubts = min(today.seller.doubts.size, patience)
   line(edit frame, 1, 0, [
     ("Stash {stall.stash}", ink(yellow, bold: true)),
     ("  In hand {stall.in_hand}", ink(yellow)),
@@ -55,7 +56,7 @@ fn draw_counts(edit frame: Frame, today: Day) {
     ("Customer {today.customers_so_far()}/{Customer.all.size}".pad_end(16), ink(chalk)),
     ("Doubts ", ink(chalk)),
     ("?".repeat(doubts), ink(red, bold: true)),
-    ("·".repeat(max_doubts - doubts), ink(faint)),
+    ("·".repeat(patience - doubts), ink(faint)),
   ])
 }
 
