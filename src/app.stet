@@ -1,15 +1,10 @@
 // The state of the interface around a day. This module knows nothing about drawing.
 import ./day { Action, Day }
+import ./pace { Pace }
 import ./stall { Refusal }
 
 // The evening shows one page of the day's album.
 pub type Screen = title | market | evening(page: Size)
-
-// How much of the game's time passes in a real second.
-pub table Pace | percent: Int {
-  brisk        | 100
-  relaxed      | 50
-}
 
 pub type App {
   pub readonly pace: Pace,

@@ -1,6 +1,6 @@
 // A Session runs the view with no terminal.
-import ./app { Pace }
 import ./monkey { Spot }
+import ./pace { Pace }
 import ./pile
 
 const up = "\x1b[A"
