@@ -1,7 +1,8 @@
-// The state of the interface around a day. This module knows nothing about drawing.
+// The state of the interface around a day or a week. This module knows nothing about drawing.
 import ./day { Action, Day }
 import ./pace { Pace }
 import ./stall { Refusal }
+import ./week { Outcome, Week, Weekday }
 
 // The evening shows one page of the day's album.
 pub type Screen = title | market | evening(page: Size)
@@ -11,6 +12,8 @@ pub type App {
   // The day's number, which decides its stall and its customers.
   pub readonly seed: u32,
   pub readonly today: Day,
+  // This is none for a single day.
+  pub readonly week: Week? = none,
   pub readonly screen: Screen = :title,
   // Why the last key did nothing.
   pub readonly refusal: Refusal? = none,
@@ -26,8 +29,30 @@ pub type App {
   claim every method { @pace == old @pace }
 
   // No key takes time off the clock, or makes her turn round.
-  claim every method except [pass_time, start_next_day] {
+  claim every method except [pass_time, go_to_next] {
     if (old @today.phase) is :distracted(_) { @today.phase == old @today.phase }
+  }
+
+  // A day goes into its week at the look that ends it, and at no other time.
+  claim every method except [go_to_next] {
+    if (old @week) is some(before) and @today.is_over() and not (old @today).is_over() {
+      @week is some(week)
+        and week.days.last() is some(entry)
+        and week.days == before.days + [entry]
+        and entry.outcome == Outcome.of(@today)
+    } else {
+      @week == old @week
+    }
+  }
+
+  // So that it can't go in twice, a day that's over stays over until N replaces it.
+  claim every method except [go_to_next] {
+    if (old @today).is_over() { identical(@today, old @today) }
+  }
+
+  // A week is played at its own pace, and no day is played once it's over.
+  claim if @week is some(week) {
+    week.pace == @pace and (@today.is_over() or not week.is_over())
   }
 
 pub fn App.new(seed: u32, pace: Pace = :brisk) -> App {
@@ -35,6 +60,20 @@ pub fn App.new(seed: u32, pace: Pace = :brisk) -> App {
   claim result.seed == seed and identical(result.today, Day.new(seed))
 
   App { pace, seed, today: Day.new(seed) }
+}
+
+// Opens a week on the morning after its last finished day.
+pub fn App.of_week(take week: Week) -> App {
+  require not week.is_over()
+  claim result.week == week and identical(result.today, week.morning())
+
+  App { pace: week.pace, seed: week.day_number(), today: week.morning(), week }
+}
+
+// The week, if there is one, and which of its days is on the screen.
+pub fn App.day_of_week(self) -> (Week, Weekday)? {
+  week = try @week
+  (week, Weekday.all[if @today.is_over() { week.days.size - 1 } else { week.days.size }])
 }
 
 pub fn App.act(edit self, action: Action) {
@@ -55,7 +94,9 @@ pub fn App.pass_time(edit self, time: Duration) {
     }
   }
 
+  if @today.is_over() { return }
   @today.pass_time(time * @pace.percent / 100)
+  if @today.is_over() and edit @week is some(week) { week.finish_day(Outcome.of(@today)) }
 }
 
 // What Enter does. It doesn't leave the evening, so that one press too many can't lose the picture.
@@ -89,9 +130,24 @@ pub fn App.turn_page(edit self, pages: Int) {
 
 pub fn App.replay_next_page(edit self) { @is_replaying = @move_in_album(1) }
 
-// Day 0 follows the last day that has a number.
-pub fn App.start_next_day(edit self) {
-  claim @seed == old @seed +% 1 and identical(@today, Day.new(@seed))
+// What N does in the evening. Day 0 follows the last day that has a number.
+pub fn App.go_to_next(edit self) {
+  require @screen is :evening(_)
+  claim if (old @week) is none {
+    @week is none and @seed == old @seed +% 1 and identical(@today, Day.new(@seed))
+  }
 
-  self = App { ..App.new(@seed +% 1, @pace), screen: :market }
+  // A week carries on as it was until it's over, and then the one five days on starts afresh.
+  claim if (old @week) is some(before) {
+    @week is some(week)
+      and week == (if before.is_over() { Week.new(before.seed +% 5, before.pace) } else { before })
+      and identical(@today, week.morning())
+  }
+
+  next = match @week {
+    none => App.new(@seed +% 1, @pace)
+    some(week) => App.of_week(if week.is_over() { week.next() } else { week })
+  }
+
+  self = App { ..next, screen: :market }
 }

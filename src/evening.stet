@@ -36,10 +36,11 @@ table large_digit(digit: Char) -> [Str; 3] {
   else => ["▄▀▀▄", "▀▄▄█", " ▄▄▀"]
 }
 
-pub fn draw(edit frame: Frame, today: Day, seed: u32, page: Size) {
+// `name` is what the day is called, and `next` is where N leads.
+pub fn draw(edit frame: Frame, today: Day, page: Size, name: Str, next: Str) {
   require page < today.album.size
 
-  draw_haul(edit frame, today, seed)
+  draw_haul(edit frame, today, name)
   morning = Snapshot { piles: today.morning, believed: Memory.of(today.morning) }
   draw_picture(edit frame, before_left, "BEFORE", morning, none)
 
@@ -51,10 +52,10 @@ pub fn draw(edit frame: Frame, today: Day, seed: u32, page: Size) {
   stall = today.stall
   sums = "{bananas_on(stall.piles)} on the stall + {stall.sold} sold + {stall.stash} in the stash"
   centered(edit frame, 40, 22, "{sums} = {stall.total}. Nothing missing here.", ink(faint))
-  status.draw_keys(edit frame, 23, [("← →", "through the day"), ("N", "next day"), ("Esc", "quit")])
+  status.draw_keys(edit frame, 23, [("← →", "through the day"), ("N", next), ("Esc", "quit")])
 }
 
-fn draw_haul(edit frame: Frame, today: Day, seed: u32) {
+fn draw_haul(edit frame: Frame, today: Day, name: Str) {
   haul = today.stall.stash
   var column = before_left
   for digit in "{haul}".chars {
@@ -66,7 +67,7 @@ fn draw_haul(edit frame: Frame, today: Day, seed: u32) {
   frame.put(
     left,
     1,
-    "Day {seed}'s haul: {haul.with_noun("banana", "bananas")}",
+    "{name}'s haul: {haul.with_noun("banana", "bananas")}",
     ink(yellow, bold: true),
   )
   frame.put(left, 2, "Your title: {rank(haul)}", ink(chalk))

@@ -2,7 +2,7 @@ import ./reckless { count_bananas, days, end_of_day, numbers_in }
 
 fn frame_of(today: Day, page: Size) -> Frame {
   var frame = paint.blank_screen()
-  draw(edit frame, today, 0, page)
+  draw(edit frame, today, page, "Day 0", "next day")
   frame
 }
 

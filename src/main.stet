@@ -1,4 +1,4 @@
-// nothing-missing-here [--seed N] [--relaxed]
+// nothing-missing-here [--seed N] [--relaxed] [--week]
 //
 // Plays the game on the terminal until the player quits.
 import cli
@@ -7,12 +7,15 @@ import screen_io { ScreenIo }
 import terminal
 import extra/term_ui as ui
 import ./app { App }
+import ./pace { Pace }
 import ./view
+import ./week { Week }
 
 // Steal bananas behind the seller's back, and leave her stall looking as she remembers it.
 data Options {
-  seed: u32?,     // play the day that has this number
+  seed: u32?,     // play the day or the week that has this number
   relaxed: Bool,  // run the clock at half speed
+  week: Bool,     // play Monday to Friday, with a troop to feed
 }
 
 Options is cli.Cli { seed as "--seed N" }
@@ -41,7 +44,8 @@ fn run_on_screen(edit app: App) -> ui.Ending {
 fn main() -> u8 {
   options = cli.read<Options>("nothing-missing-here") catch e { return cli.report(e) }
   seed = options.seed else u32(Random.below(random_days))
-  var app = App.new(seed, if options.relaxed { :relaxed } else { :brisk })
+  pace: Pace = if options.relaxed { :relaxed } else { :brisk }
+  var app = if options.week { App.of_week(Week.new(seed, pace)) } else { App.new(seed, pace) }
   ending = run_on_screen(edit app) catch e {
     return io.report(1, "nothing-missing-here: can't use the terminal: {e}")
   }

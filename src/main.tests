@@ -77,6 +77,15 @@ test "the clock runs at full speed, unless --relaxed halves it" {
   expect main() == 0 and Stdout.out.contains("THIEF!") == not is_relaxed
 }
 
+test "--week starts on the Monday of the week that --seed chooses" {
+  run_as_written()
+  Env.trusts_arguments = true
+  Env.arguments = ["--week", "--seed", "23"]
+  Stdin.after(1s, "\r")
+  Stdin.after(2s, "\x03")
+  expect main() == 130 and Stdout.out.contains("Monday, week 23")
+}
+
 test "a seed that isn't a day's number is refused" {
   Env.trusts_arguments = true
   Env.arguments = ["--seed", each("-1", "4294967296", "banana")]

@@ -8,6 +8,7 @@ import ./paint { fill, night, screen_columns, screen_rows }
 import ./scene
 import ./status
 import ./title
+import ./troop
 
 const tick = 100ms
 const page_time = 400ms
@@ -75,7 +76,7 @@ fn play(edit app: App) {
 fn browse(edit app: App) {
   if ui.is_pressed(:left) { app.turn_page(-1) }
   if ui.is_pressed(:right) { app.turn_page(1) }
-  if ui.is_pressed(:char('n')) or ui.is_pressed(:char('N')) { app.start_next_day() }
+  if ui.is_pressed(:char('n')) or ui.is_pressed(:char('N')) { app.go_to_next() }
   if app.is_replaying and ui.every("replay", page_time) { app.replay_next_page() }
 }
 
@@ -86,8 +87,17 @@ fn screen(app: App) -> Frame {
     :market => {
       scene.draw(edit frame, app.today)
       status.draw(edit frame, app.today, app.refusal, app.finding)
+      if app.day_of_week() is some((week, weekday)) {
+        troop.draw_sign(edit frame, week, weekday, app.today.stall.stash)
+      }
     }
-    :evening(page) => evening.draw(edit frame, app.today, app.seed, page)
+    :evening(page) => if app.day_of_week() is some((week, weekday)) {
+      next = if week.is_over() { "next week" } else { "next morning" }
+      evening.draw(edit frame, app.today, page, weekday.title, next)
+      troop.draw_supper(edit frame, week, weekday)
+    } else {
+      evening.draw(edit frame, app.today, page, "Day {app.seed}", "next day")
+    }
   }
 
   frame

@@ -2,6 +2,8 @@
 import ./monkey { Spot }
 import ./pace { Pace }
 import ./pile
+import ./robber { robbery, way_to, week_of }
+import ./week { Outcome, Week }
 
 const up = "\x1b[A"
 const down = "\x1b[B"
@@ -380,4 +382,129 @@ test "any keys at any size leave a screen to draw" (inputs: List<Input>) {
 
     expect player.screen().contains("Esc quit")
   }
+}
+
+// A player on the next morning of a week.
+fn playing(week: Week) -> Player {
+  var player = Player { app: App.of_week(week), session: ui.Session.new((80, 24)) }
+  _ = player.screen()
+  player.press("\r")
+  player
+}
+
+fn Player.stash(edit self, count: Int) {
+  for action in robbery(@app.today, count) { @app.act(action) }
+}
+
+// Plays from the morning to the evening, by being caught with twice the haul.
+fn Player.bring_home(edit self, haul: Int) {
+  @press("\r")
+  @stash(2 * haul)
+  @press(down)
+  @finish_raid()
+  @press("\r")
+}
+
+fn Player.sign(edit self) -> Text { @screen().lines()[1].replace("█", "").trim() }
+
+fn Player.odds(edit self) -> List<Int> {
+  @screen().words().filter_map(word => word.strip_suffix("%")?.to_int())
+}
+
+// Plucks the side of a bunch that faces her.
+fn Player.leave_a_gap(edit self, id: Int) {
+  pluck = Action.trick(:take_from(:bunch(@app.today.seller.corner.side)))
+  for action in way_to(Spot.of(id)) + [pluck, :dive] { @app.act(action) }
+}
+
+test "the market shows the weekday, the larder and how many more have to be stashed" {
+  var player = playing(week_of([20]))
+  expect player.sign() == "Tuesday, week 23 · Larder 5 · 15 more needed tonight"
+  player.press("\r")
+  player.stash(4)
+  player.press("{down}{down}{left}a")
+  expect player.sign() == "Tuesday, week 23 · Larder 5 · 11 more needed tonight"
+  player.press(" ")
+  player.stash(each(10, 11))
+  expect player.sign() == "Tuesday, week 23 · Larder 5 · No more needed tonight"
+}
+
+test "a monkey that's caught can still feed the troop, and no key or wait feeds it twice" {
+  var player = playing(week_of([27]))
+  player.press("\r")
+  player.stash(17)
+  player.press("{down}{down}{left}ad{right}")
+  player.finish_raid()
+  expect player.sign() == "Tuesday, week 23 · Larder 12 · No more needed tonight"
+  player.press("n")
+  for key in ["\r", right, left, "\r"] {
+    player.press(key)
+    player.app.pass_time(1m)
+    screen = player.screen()
+    expect screen.contains("Tuesday's haul: 9 bananas")
+    expect screen.lines()[4].trim() == "The troop eats 20 of the 20 that it needs."
+    expect screen.contains("Supper: 12 in the larder + 9 hauled - 20 eaten = 1 left.")
+  }
+
+  player.press("n")
+  expect player.sign() == "Wednesday, week 23 · Larder 1 · 24 more needed tonight"
+}
+
+test "a day that lasts until closing time has one supper too" {
+  var player = playing(week_of([40]))
+  player.sit_out_the_day()
+  player.press("\r")
+  player.wait(5s)
+  expect player.screen().contains("Supper: 25 in the larder + 0 hauled - 20 eaten = 5 left.")
+}
+
+test "the odds show yesterday's doubts, and no older ones" {
+  var week = Week.new(22, :brisk)
+  week.finish_day(Outcome {
+    haul: 40,
+    caught: none,
+    doubts: [:upper_left, :upper_left, :lower_right],
+  })
+
+  var player = playing(week)
+  expect player.odds() == [43, 14, 14, 29] and player.screen().contains("Doubts ·····")
+  player.press("\r")
+  player.leave_a_gap(2)
+  player.finish_raid()
+  expect player.odds() == [33, 33, 11, 22]
+  player.sit_out_the_day()
+  player.press("\rn")
+  expect player.odds() == [20, 40, 20, 20]
+}
+
+test "her patience and the meter shorten as the week goes on" {
+  (finished, doubts, meter, is_caught) = each(
+    (0, 5, "?????", true),
+    (1, 4, "????·", false),
+    (2, 4, "????", true),
+    (3, 3, "???·", false),
+    (4, 2, "??·", false),
+    (4, 3, "???", true),
+    (4, 5, "???", true),
+  )
+  var player = playing(week_of(List.filled(finished, 30), u32(seed - finished)))
+  player.press("\r")
+  for id in [0, 1, 2, 4, 5].first_items(doubts) { player.leave_a_gap(id) }
+  player.finish_raid()
+  screen = player.screen()
+  expect screen.lines()[0].trim().ends_with("Doubts {meter}")
+    and screen.contains("THIEF!") == is_caught
+}
+
+test "five full suppers win the week" {
+  var player = playing(week_of([]))
+  for (haul, larder) in [(20, 5), (22, 7), (25, 7), (28, 5)] {
+    player.bring_home(haul)
+    expect player.screen().contains("= {larder} left.")
+      and not player.screen().contains("The week is")
+    player.press("n")
+  }
+
+  player.bring_home(30)
+  expect player.screen().contains("The troop eats 35 of the 35 that it needs. The week is won!")
 }

@@ -66,6 +66,8 @@ fn larder_after(days: [Entry], count: Size) -> Size {
 
 pub fn Week.new(seed: u32, pace: Pace) -> Week { Week { seed, pace, days: [] } }
 
+pub fn Week.next(self) -> Week { Week.new(@seed +% u32(Weekday.all.size), @pace) }
+
 pub fn Week.larder(self) -> Size { larder_after(@days, @days.size) }
 
 // What the larder held that morning.
