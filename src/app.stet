@@ -4,8 +4,8 @@ import ./pace { Pace }
 import ./stall { Refusal }
 import ./week { Outcome, Week, Weekday }
 
-// The evening shows one page of the day's album.
-pub type Screen = title | market | evening(page: Size)
+// The evening shows one page of the day's album. The summary is of a week.
+pub type Screen = title | market | evening(page: Size) | summary
 
 pub type App {
   pub readonly pace: Pace,
@@ -24,6 +24,9 @@ pub type App {
 }
   // The evening comes only once the day is over, and always has a page to show.
   claim if @screen is :evening(page) { @today.is_over() and page < @today.album.size }
+
+  // The summary comes only once the week is over.
+  claim if @screen is :summary { @week is some(week) and week.is_over() }
 
   // The pace lasts from one day to the next.
   claim every method { @pace == old @pace }
@@ -106,7 +109,7 @@ pub fn App.go_on(edit self) {
     :title => @screen = :market
     :market if @today.is_over() => (@screen, @is_replaying) = (:evening(0), true)
     :market => @today.call_customer()
-    :evening(_) => {}
+    :evening(_) | :summary => {}
   }
 }
 
@@ -130,23 +133,33 @@ pub fn App.turn_page(edit self, pages: Int) {
 
 pub fn App.replay_next_page(edit self) { @is_replaying = @move_in_album(1) }
 
-// What N does in the evening. Day 0 follows the last day that has a number.
+// What N does, in the evening and at the summary. Day 0 follows the last day that has a number.
 pub fn App.go_to_next(edit self) {
-  require @screen is :evening(_)
+  require @screen is :evening(_) | :summary
   claim if (old @week) is none {
     @week is none and @seed == old @seed +% 1 and identical(@today, Day.new(@seed))
   }
 
-  // A week carries on as it was until it's over, and then the one five days on starts afresh.
+  // A week carries on until it's over. After its summary, the one five days on starts afresh.
   claim if (old @week) is some(before) {
     @week is some(week)
-      and week == (if before.is_over() { Week.new(before.seed +% 5, before.pace) } else { before })
-      and identical(@today, week.morning())
+      and week
+        == (if (old @screen) is :summary {
+          Week.new(before.seed +% 5, before.pace)
+        } else {
+          before
+        })
+      and if week.is_over() { @screen is :summary } else { identical(@today, week.morning()) }
   }
 
   next = match @week {
     none => App.new(@seed +% 1, @pace)
-    some(week) => App.of_week(if week.is_over() { week.next() } else { week })
+    some(week) if not week.is_over() => App.of_week(week)
+    some(week) if @screen is :summary => App.of_week(week.next())
+    some(_) => {
+      @screen = :summary
+      return
+    }
   }
 
   self = App { ..next, screen: :market }

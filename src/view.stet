@@ -7,6 +7,7 @@ import ./evening
 import ./paint { fill, night, screen_columns, screen_rows }
 import ./scene
 import ./status
+import ./summary
 import ./title
 import ./troop
 
@@ -47,6 +48,7 @@ pub fn show(edit app: App) {
       :title => {}
       :market => play(edit app)
       :evening(_) => browse(edit app)
+      :summary => offer_next(edit app)
     }
 
     ui.canvas((edit frame) => {
@@ -76,8 +78,12 @@ fn play(edit app: App) {
 fn browse(edit app: App) {
   if ui.is_pressed(:left) { app.turn_page(-1) }
   if ui.is_pressed(:right) { app.turn_page(1) }
-  if ui.is_pressed(:char('n')) or ui.is_pressed(:char('N')) { app.go_to_next() }
+  offer_next(edit app)
   if app.is_replaying and ui.every("replay", page_time) { app.replay_next_page() }
+}
+
+fn offer_next(edit app: App) {
+  if ui.is_pressed(:char('n')) or ui.is_pressed(:char('N')) { app.go_to_next() }
 }
 
 fn screen(app: App) -> Frame {
@@ -92,12 +98,13 @@ fn screen(app: App) -> Frame {
       }
     }
     :evening(page) => if app.day_of_week() is some((week, weekday)) {
-      next = if week.is_over() { "next week" } else { "next morning" }
+      next = if week.is_over() { "the week's summary" } else { "next morning" }
       evening.draw(edit frame, app.today, page, weekday.title, next)
       troop.draw_supper(edit frame, week, weekday)
     } else {
       evening.draw(edit frame, app.today, page, "Day {app.seed}", "next day")
     }
+    :summary => summary.draw(edit frame, app.week else panic("only a week has a summary"))
   }
 
   frame

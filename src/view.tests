@@ -507,4 +507,47 @@ test "five full suppers win the week" {
 
   player.bring_home(30)
   expect player.screen().contains("The troop eats 35 of the 35 that it needs. The week is won!")
+  player.press("n")
+  expect player.screen().contains("Week 23 is won!")
+  expect player.screen().contains("5 full suppers, and a total haul of 125")
+}
+
+fn Player.summary_rows(edit self) -> List<Text> {
+  @screen().lines()[10..15].map(line => line.words().list().join(" "))
+}
+
+test "a week that's lost on Monday has its summary, and then week S+5 starts afresh" {
+  var player = playing(Week.new(23, :relaxed))
+  player.press("\r{pluck_every_bunch}")
+  player.wait(12s)
+  expect player.screen().contains("the outer top left pile") and player.screen().contains("1 of 5")
+  player.press("\r")
+  screen = player.screen()
+  expect screen.contains("customer 1 of 10")
+  expect screen.contains("53 on the stall + 9 sold + 8 in the stash = 70.")
+  expect screen.contains("The troop eats 8 of the 15 that it needs. The week is lost.")
+
+  player.press("n\r")
+  expect player.screen().contains("Week 23 is lost.")
+  expect player.screen().contains("0 full suppers, and a total haul of 8")
+  expect player.summary_rows()[0] == "Monday 8 8 of 15 Caught by her doubts"
+
+  player.press("N")
+  expect player.sign() == "Monday, week 28 · Larder 0 · 15 more needed tonight"
+  expect player.odds() == [25, 25, 25, 25] and player.app.pace is :relaxed
+}
+
+test "the summary has each day's haul, supper and catch" {
+  var player = playing(week_of([20, 22], 4294967293))
+  player.bring_home(3)
+  player.press("n")
+  expect player.summary_rows() == [
+    "Monday 20 15 of 15 Got away",
+    "Tuesday 22 20 of 20 Got away",
+    "Wednesday 3 10 of 25 Caught in the open",
+    "Thursday Not played",
+    "Friday Not played",
+  ]
+  player.press("n")
+  expect player.sign().starts_with("Monday, week 2 ")
 }
