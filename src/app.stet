@@ -21,6 +21,8 @@ pub type App {
   pub readonly finding: Size = 0,
   // Whether the album's pages are turning by themselves.
   pub readonly is_replaying: Bool = false,
+  // Whether Esc has asked if the player means to quit.
+  pub readonly is_asking: Bool = false,
 }
   // The evening comes only once the day is over, and always has a page to show.
   claim if @screen is :evening(page) { @today.is_over() and page < @today.album.size }
@@ -112,6 +114,10 @@ pub fn App.go_on(edit self) {
     :evening(_) | :summary => {}
   }
 }
+
+pub fn App.asks_before_quitting(self) -> Bool { @week is not none and @screen is :market }
+
+pub fn App.set_asking(edit self, is_asking: Bool) { @is_asking = is_asking }
 
 pub fn App.move_in_findings(edit self, steps: Int) {
   :watching(verdict) = @today.phase else return

@@ -86,6 +86,15 @@ test "--week starts on the Monday of the week that --seed chooses" {
   expect main() == 130 and Stdout.out.contains("Monday, week 23")
 }
 
+test "Ctrl-C interrupts the game even while Esc is asking" {
+  run_as_written()
+  Env.trusts_arguments = true
+  Env.arguments = ["--week"]
+  Stdin.after(1s, "\r\x1b")
+  Stdin.after(2s, "\x03")
+  expect main() == 130 and Stdout.out.contains("Really quit?")
+}
+
 test "a seed that isn't a day's number is refused" {
   Env.trusts_arguments = true
   Env.arguments = ["--seed", each("-1", "4294967296", "banana")]

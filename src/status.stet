@@ -2,7 +2,7 @@
 import extra/tui { Frame, Style }
 import ./customers { Customer }
 import ./day { Day, Raid, Verdict }
-import ./paint { chalk, faint, fill, green, ink, line, lit, red, screen_columns, yellow }
+import ./paint { chalk, faint, fill, green, ink, line, lit, night, red, screen_columns, yellow }
 import ./pile { bananas_on }
 import ./scene { warning_time }
 import ./stall { Refusal }
@@ -10,6 +10,8 @@ import ./words
 
 // The clock's bar loses this many cells each second.
 const cells_per_second = 6
+
+pub const question = "Really quit? Y quits, and any other key plays on."
 
 pub fn draw(edit frame: Frame, today: Day, refusal: Refusal?, finding: Size) {
   draw_counts(edit frame, today)
@@ -30,6 +32,12 @@ pub fn draw(edit frame: Frame, today: Day, refusal: Refusal?, finding: Size) {
     ("R", "put back"),
     ("Esc", "quit"),
   ])
+}
+
+// The question covers the keys, which only dismiss it.
+pub fn draw_question(edit frame: Frame) {
+  fill(edit frame, 0, 22, screen_columns, 2, lit)
+  frame.put(0, 23, " {question}".pad_end(screen_columns), ink(night, yellow, bold: true))
 }
 
 pub fn draw_keys(edit frame: Frame, row: Int, keys: [(Str, Str)]) {

@@ -31,8 +31,7 @@ table action_for(key: Key) -> Action? {
 
 // This runs again after every key or timer, so the state changes only inside a handler.
 pub fn show(edit app: App) {
-  // Q is too close to W and A to be the way out.
-  if ui.is_pressed(:escape) { ui.quit() }
+  offer_quit(edit app)
 
   // The game stands still while it can't be shown whole.
   ui.with_size((columns, rows) => {
@@ -40,6 +39,7 @@ pub fn show(edit app: App) {
       ui.text(
         "Paused. The stall needs a terminal of {screen_columns} by {screen_rows}, and this is {columns} by {rows}."
       )
+      if app.is_asking { ui.text(status.question) }
       return
     }
 
@@ -55,6 +55,22 @@ pub fn show(edit app: App) {
       fill(edit frame, 0, 0, frame.columns, frame.rows, night)
       frame.put_frame((columns - screen_columns) / 2, (rows - screen_rows) / 2, screen(app))
     })
+  })
+}
+
+// Q is too close to W and A to be the way out.
+fn offer_quit(edit app: App) {
+  if ui.is_pressed(:escape) {
+    if app.asks_before_quitting() { app.set_asking(true) } else { ui.quit() }
+  }
+
+  ui.intercept_keys(event => {
+    :key(key, mods) = event else return false
+    is_for_terminal = mods is :ctrl and key is :char('c') | :char('z')
+    if not app.is_asking or is_for_terminal { return false }
+    if key is :char('y') | :char('Y') and mods is :plain { ui.quit() }
+    app.set_asking(false)
+    true
   })
 }
 
@@ -93,6 +109,7 @@ fn screen(app: App) -> Frame {
     :market => {
       scene.draw(edit frame, app.today)
       status.draw(edit frame, app.today, app.refusal, app.finding)
+      if app.is_asking { status.draw_question(edit frame) }
       if app.day_of_week() is some((week, weekday)) {
         troop.draw_sign(edit frame, week, weekday, app.today.stall.stash)
       }

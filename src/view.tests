@@ -551,3 +551,46 @@ test "the summary has each day's haul, supper and catch" {
   player.press("n")
   expect player.sign().starts_with("Monday, week 2 ")
 }
+
+test "during a week's day Esc asks first, and Y quits" {
+  var player = playing(week_of([]))
+  player.press(each("", "\r"))
+  player.session.resize(each((80, 24), (60, 10)))
+  player.press("\x1b")
+  expect player.screen().contains("Really quit?") and not player.session.has_quit()
+  player.press(each("y", "Y"))
+  expect player.session.has_quit()
+}
+
+test "any other key only dismisses the question" {
+  var player = playing(week_of([]))
+  player.press(each("", "\r{down}{left}a{down}a"))
+  if each(false, true) { player.app.pass_time(1m) }
+  before = player.screen()
+  player.press("\x1b")
+  player.press(each("\x1b", "\r", " ", "a", "n", "\t", "\x19", right))
+  expect player.screen() == before
+  player.press("y")
+  expect not player.session.has_quit()
+}
+
+test "the clock runs on behind the question" {
+  var player = playing(week_of([]))
+  player.press("\r{down}")
+  player.press("\x1b")
+  player.finish_raid()
+  expect player.screen().contains("THIEF!") and player.screen().contains("Really quit?")
+}
+
+test "Esc quits a week's title screen, evening and summary at once" {
+  var player = playing(week_of([]))
+  player.bring_home(0)
+  match each(0, 1, 2) {
+    0 => player.app = App.of_week(week_of([]))
+    1 => player.press("n")
+    else => {}
+  }
+
+  player.press("\x1b")
+  expect player.session.has_quit()
+}
