@@ -1,6 +1,7 @@
 // The state of the interface around a day or a week. This module knows nothing about drawing.
 import ./day { Action, Day }
 import ./pace { Pace }
+import ./records { Records }
 import ./stall { Refusal }
 import ./week { Outcome, Week, Weekday }
 
@@ -14,6 +15,7 @@ pub type App {
   pub readonly today: Day,
   // This is none for a single day.
   pub readonly week: Week? = none,
+  pub readonly records: Records = Records.new(),
   pub readonly screen: Screen = :title,
   // Why the last key did nothing.
   pub readonly refusal: Refusal? = none,
@@ -68,11 +70,13 @@ pub fn App.new(seed: u32, pace: Pace = :brisk) -> App {
 }
 
 // Opens a week on the morning after its last finished day.
-pub fn App.of_week(take week: Week) -> App {
+pub fn App.of_week(take week: Week, take records: Records = Records.new()) -> App {
   require not week.is_over()
-  claim result.week == week and identical(result.today, week.morning())
+  claim result.week == week
+    and result.records == records
+    and identical(result.today, week.morning())
 
-  App { pace: week.pace, seed: week.day_number(), today: week.morning(), week }
+  App { pace: week.pace, seed: week.day_number(), today: week.morning(), week, records }
 }
 
 // The week, if there is one, and which of its days is on the screen.
@@ -101,7 +105,10 @@ pub fn App.pass_time(edit self, time: Duration) {
 
   if @today.is_over() { return }
   @today.pass_time(time * @pace.percent / 100)
-  if @today.is_over() and edit @week is some(week) { week.finish_day(Outcome.of(@today)) }
+  if @today.is_over() and edit @week is some(week) {
+    week.finish_day(Outcome.of(@today))
+    @records.consider(week)
+  }
 }
 
 // What Enter does. It doesn't leave the evening, so that one press too many can't lose the picture.
@@ -160,8 +167,8 @@ pub fn App.go_to_next(edit self) {
 
   next = match @week {
     none => App.new(@seed +% 1, @pace)
-    some(week) if not week.is_over() => App.of_week(week)
-    some(week) if @screen is :summary => App.of_week(week.next())
+    some(week) if not week.is_over() => App.of_week(week, @records)
+    some(week) if @screen is :summary => App.of_week(week.next(), @records)
     some(_) => {
       @screen = :summary
       return

@@ -1,5 +1,5 @@
 // How much of the game's time passes in a real second.
-pub table Pace | percent: Int {
-  brisk        | 100
-  relaxed      | 50
+pub table Pace | percent: Int | title: Str {
+  brisk        | 100          | "normal"
+  relaxed      | 50           | "relaxed"
 }

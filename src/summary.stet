@@ -1,6 +1,8 @@
 // The end of a week: won or lost, and how each day went.
 import extra/tui { Frame, Style }
+import ./pace { Pace }
 import ./paint { centered, chalk, faint, green, ink, red, yellow }
+import ./records { Records }
 import ./status
 import ./week { Catch, Week, Weekday }
 
@@ -12,7 +14,7 @@ table catch_in_words(caught: Catch?) -> Str {
   some(:doubted) => "Caught by her doubts"
 }
 
-pub fn draw(edit frame: Frame, week: Week) {
+pub fn draw(edit frame: Frame, week: Week, records: Records) {
   (verdict, color) = if week.is_lost() {
     ("lost. The troop goes hungry.", red)
   } else {
@@ -38,6 +40,7 @@ pub fn draw(edit frame: Frame, week: Week) {
     }
   }
 
+  centered(edit frame, 40, 18, best_in_words(records, week.pace), ink(chalk))
   status.draw_keys(edit frame, 23, [("N", "next week"), ("Esc", "quit")])
 }
 
@@ -48,4 +51,9 @@ fn draw_row(edit frame: Frame, row: Int, cells: [Str; 4], style: Style) {
 fn score(week: Week) -> Text {
   suppers = week.full_suppers().with_noun("full supper", "full suppers")
   "{suppers}, and a total haul of {week.total_haul()}"
+}
+
+pub fn best_in_words(records: Records, pace: Pace) -> Text {
+  best = records.best(pace) else return "No best week at the {pace.title} pace yet."
+  "Best {pace.title} week: {score(best)} (week {best.seed})."
 }

@@ -121,7 +121,10 @@ fn screen(app: App) -> Frame {
     } else {
       evening.draw(edit frame, app.today, page, "Day {app.seed}", "next day")
     }
-    :summary => summary.draw(edit frame, app.week else panic("only a week has a summary"))
+    :summary => {
+      week = app.week else panic("only a week has a summary")
+      summary.draw(edit frame, week, app.records)
+    }
   }
 
   frame

@@ -112,7 +112,7 @@ test "Esc quits, and q doesn't" {
   expect player.session.has_quit()
 }
 
-fn Player.finish_raid(edit self) { @wait(@time_left()) }
+fn Player.finish_raid(edit self) { @wait(@time_left() * 100 / @app.pace.percent) }
 
 // The text that's drawn on red, row by row.
 fn Player.marks(edit self) -> List<Text> {
@@ -593,4 +593,15 @@ test "Esc quits a week's title screen, evening and summary at once" {
 
   player.press("\x1b")
   expect player.session.has_quit()
+}
+
+test "the summary shows the best week so far, which may be its own" {
+  var player = playing(Week.new(23, :relaxed))
+  for (haul, best_haul, best_week) in [(5, 5, 23), (3, 5, 23), (5, 5, 23), (6, 6, 38)] {
+    player.bring_home(haul)
+    player.press("n")
+    expect player.screen().lines()[18].trim()
+      == "Best relaxed week: 0 full suppers, and a total haul of {best_haul} (week {best_week})."
+    player.press("n")
+  }
 }

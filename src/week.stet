@@ -93,6 +93,9 @@ pub fn Week.is_over(self) -> Bool {
 }
 
 pub fn Week.full_suppers(self) -> Size {
+  claim result <= @days.size
+  claim every at in 0..@days.size { (at < result) == (@days[at].eaten == 15 + 5 * at) }
+
   if @is_lost() { @days.size - 1 } else { @days.size }
 }
 
