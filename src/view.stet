@@ -105,7 +105,7 @@ fn offer_next(edit app: App) {
 fn screen(app: App) -> Frame {
   var frame = paint.blank_screen()
   match app.screen {
-    :title => title.draw(edit frame)
+    :title => title.draw(edit frame, app.week, app.records)
     :market => {
       scene.draw(edit frame, app.today)
       status.draw(edit frame, app.today, app.refusal, app.finding)
