@@ -4,6 +4,7 @@ import extra/tui { Frame, Style }
 import ./day { Action, Day }
 import ./paint
 import ./pile { Piles }
+import ./seller { Wariness }
 
 const actions: List<Action> = [
   :step(:down),
@@ -27,8 +28,8 @@ fn plan_raid(edit rng: Rng) -> List<Action> {
 }
 
 // Every state of one day, from the morning to its last look.
-pub fn states_of_day(seed: Int) -> List<Day> {
-  var today = Day.new(seed), rng = random.stream(seed, 1)
+pub fn states_of_day(seed: Int, wariness: Wariness = Wariness {}) -> List<Day> {
+  var today = Day.new(seed, wariness), rng = random.stream(seed, 1)
   var states: List<Day> = [today]
 
   // On odd days it does nothing that would show in red, and so lasts longer.
@@ -98,7 +99,7 @@ pub fn pointers(frame: Frame) -> List<(Int, Int)> {
 }
 
 test "those days reach the states that the screen could get wrong" {
-  states = List.filled_by(days, states_of_day).flat_map(states => states)
+  states = List.filled_by(days, seed => states_of_day(seed)).flat_map(states => states)
   expect states.any(today => today.stall.in_hand > 0 and today.stall.limes_in_hand > 0)
   expect states.any(today => today.stall.piles.any(pile => pile.limes > 0))
   expect states.any(today => today.giveaway() is some(:monkey(_)))

@@ -1,10 +1,13 @@
 // The best finished week at each pace.
+import json { Json }
 import ./pace { Pace }
 import ./week { Week }
 
 pub type Records { brisk: Week?, relaxed: Week? }
   claim if @brisk is some(week) { week.is_over() and week.pace is :brisk }
   claim if @relaxed is some(week) { week.is_over() and week.pace is :relaxed }
+
+pub Records is Json
 
 pub fn Records.new() -> Records { Records { brisk: none, relaxed: none } }
 

@@ -1,4 +1,5 @@
 // A week at the market: the days that are finished, the larder, and how the next morning begins.
+import json { Json }
 import ./day { Day }
 import ./layout { Corner, corner_of }
 import ./pace { Pace }
@@ -57,6 +58,8 @@ pub type Week {
   }
 
   claim every method { @seed == old @seed and @pace == old @pace }
+
+pub Week is Json
 
 fn larder_after(days: [Entry], count: Size) -> Size {
   require count <= days.size
