@@ -2,6 +2,7 @@
 import ./day { Action, Day }
 import ./pace { Pace }
 import ./records { Records }
+import ./save { Save }
 import ./stall { Refusal }
 import ./week { Outcome, Week, Weekday }
 
@@ -25,6 +26,8 @@ pub type App {
   pub readonly is_replaying: Bool = false,
   // Whether Esc has asked if the player means to quit.
   pub readonly is_asking: Bool = false,
+  // Why the day that has just ended wasn't saved.
+  pub readonly save_failure: Text? = none,
 }
   // The evening comes only once the day is over, and always has a page to show.
   claim if @screen is :evening(page) { @today.is_over() and page < @today.album.size }
@@ -78,6 +81,18 @@ pub fn App.of_week(take week: Week, take records: Records = Records.new()) -> Ap
 
   App { pace: week.pace, seed: week.day_number(), today: week.morning(), week, records }
 }
+
+// Resumes the saved week, or opens `fresh` if that one is over.
+pub fn App.of_save(saved: Save, fresh: Week) -> App {
+  require not fresh.is_over()
+
+  App.of_week(if saved.week.is_over() { fresh } else { saved.week }, saved.records)
+}
+
+// The file may have had better weeks from another game.
+pub fn App.note_saved(edit self, take records: Records) { @records = records }
+
+pub fn App.note_unsaved(edit self, reason: Str) { @save_failure = reason }
 
 // The week, if there is one, and which of its days is on the screen.
 pub fn App.day_of_week(self) -> (Week, Weekday)? {

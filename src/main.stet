@@ -1,4 +1,4 @@
-// nothing-missing-here [--seed N] [--relaxed] [--week]
+// nothing-missing-here [--seed N] [--relaxed] [--week [--save FILE]]
 //
 // Plays the game on the terminal until the player quits.
 import cli
@@ -8,17 +8,19 @@ import terminal
 import extra/term_ui as ui
 import ./app { App }
 import ./pace { Pace }
+import ./save
 import ./view
 import ./week { Week }
 
 // Steal bananas behind the seller's back, and leave her stall looking as she remembers it.
 data Options {
-  seed: u32?,     // play the day or the week that has this number
-  relaxed: Bool,  // run the clock at half speed
-  week: Bool,     // play Monday to Friday, with a troop to feed
-}
+  seed: u32?,       // play the day or the week that has this number
+  relaxed: Bool,    // run the clock at half speed
+  week: Bool,       // play Monday to Friday, with a troop to feed
+  save: cli.File?,  // keep the week and the best weeks in this file
+} where week or save is none, "--save needs --week"
 
-Options is cli.Cli { seed as "--seed N" }
+Options is cli.Cli { seed as "--seed N", save as "--save FILE" }
 
 // A day that's picked at random has a number short enough to pass on to a friend.
 const random_days = 100_000
@@ -27,12 +29,14 @@ const random_days = 100_000
 const time_to_stop = 5s
 
 // Takes over the terminal, runs the view until it ends, and then puts the terminal back.
-fn run_on_screen(edit app: App) -> ui.Ending {
+fn run_on_screen(edit app: App, save_file: Path?) -> ui.Ending {
   (ending, received) = terminal.full_screen(time_to_stop, screen => with ScreenIo = screen.io() {
     ui.run(
       edit app,
       ui.Options { uses_mouse: false },
-      (edit draft, edit provider) => with ui.View = edit provider { view.show(edit draft) },
+      (edit draft, edit provider) => with ui.View = edit provider {
+        view.show(edit draft, save_file)
+      },
     )
   })
 
@@ -41,12 +45,26 @@ fn run_on_screen(edit app: App) -> ui.Ending {
   ending
 }
 
-fn main() -> u8 {
-  options = cli.read<Options>("nothing-missing-here") catch e { return cli.report(e) }
+fn open(options: Options) -> App {
   seed = options.seed else u32(Random.below(random_days))
   pace: Pace = if options.relaxed { :relaxed } else { :brisk }
-  var app = if options.week { App.of_week(Week.new(seed, pace)) } else { App.new(seed, pace) }
-  ending = run_on_screen(edit app) catch e {
+  if not options.week { return App.new(seed, pace) }
+
+  fresh = Week.new(seed, pace)
+  if options.save is some(file) and save.load(file.path()) is some(saved) {
+    App.of_save(saved, fresh)
+  } else {
+    App.of_week(fresh)
+  }
+}
+
+fn main() -> u8 {
+  options = cli.read<Options>("nothing-missing-here") catch e { return cli.report(e) }
+  var app = open(options) catch e {
+    return io.report(1, "nothing-missing-here: can't load the save: {e}")
+  }
+
+  ending = run_on_screen(edit app, options.save?.path()) catch e {
     return io.report(1, "nothing-missing-here: can't use the terminal: {e}")
   }
 

@@ -1,10 +1,13 @@
 // These tests run the real main on a fake terminal. Time is simulated, so waiting takes no time.
 import clock { FakeRandom }
 import sockets { FakeSignals }
-import system { FakeEnv, FakeLog, FakeStdin, FakeStdout }
+import system { FakeDisk, FakeEnv, FakeLog, FakeStdin, FakeStdout }
 import unix { FakeTerminal }
+import ./records { Records }
+import ./robber { week_of }
 
 with Env = FakeEnv.new(),
+  Fs, Disk, FileInfo, FileControl = FakeDisk.new(),
   Log = FakeLog.new(),
   Signals = FakeSignals.new(),
   Stdin = FakeStdin { input: [], stays_open: true },
@@ -99,4 +102,66 @@ test "a seed that isn't a day's number is refused" {
   Env.trusts_arguments = true
   Env.arguments = ["--seed", each("-1", "4294967296", "banana")]
   expect main() == 2
+}
+
+fn run_with(arguments: Str) -> u8 {
+  Env.trusts_arguments = true
+  Env.arguments = arguments.words().map(word => Text(word))
+  Stdout.out.clear()
+  main()
+}
+
+test "--save needs --week" {
+  expect run_with("--save week.sav") == 2 and Fs.files.is_empty()
+}
+
+test "a day's last look is saved, and only with --save" {
+  run_as_written()
+  (arguments, files) = each(("", 0), ("--week", 0), ("--week --save week.sav", 1))
+  Stdin.after(1s, "\r\r\x1b[B")
+  Stdin.after(13s, "\x03")
+  expect run_with(arguments) == 130 and Stdout.out.contains("THIEF!") and Fs.files.size == files
+}
+
+test "an unfinished week resumes with its own number and pace" {
+  run_as_written()
+  _ = save.store("week.sav", week_of([18]), Records.new())
+  Stdin.after(1s, "\x1b")
+  expect run_with("--week --seed 7 --relaxed --save week.sav") == 0
+  expect Stdout.out.contains("Week 23 resumes on Tuesday, with its own number and normal pace.")
+}
+
+test "after a finished week the options choose a new one, and the best is kept" {
+  run_as_written()
+  Stdin.after(1s, "\r\r\x1b[B")
+  Stdin.after(8s, "\x03")
+  expect run_with("--week --seed 23 --save week.sav") == 130
+
+  (option, heading, best) = each(
+    (
+      "",
+      "at the normal pace.",
+      "Best normal week: 0 full suppers, and a total haul of 0 (week 23).",
+    ),
+    ("--relaxed", "at the relaxed pace.", "No best week at the relaxed pace yet."),
+  )
+  Stdin.after(1s, "\x1b")
+  expect run_with("--week --seed 7 {option} --save week.sav") == 0
+  expect Stdout.out.contains("Week 7, Monday to Friday, {heading}") and Stdout.out.contains(best)
+}
+
+test "a bad save is reported, and left as it was" {
+  _ = save.store("week.sav", week_of([18]), Records.new())
+  whole = io.read_text("week.sav")
+  contents = each("hello", "", whole[..whole.size / 2])
+  io.save("week.sav", contents)
+  expect run_with("--week --save week.sav") == 1 and io.read_text("week.sav") == contents
+  expect Log.lines.any(line => line.contains("isn't a possible save"))
+}
+
+test "so is one that can't be read" {
+  _ = save.store("week.sav", week_of([18]), Records.new())
+  Fs.denied = ["week.sav"]
+  expect run_with("--week --save week.sav") == 1
+  expect Log.lines.any(line => line.contains("can't load the save"))
 }

@@ -2,7 +2,9 @@
 import extra/tui { Frame, Style }
 import ./customers { Customer }
 import ./day { Day, Raid, Verdict }
-import ./paint { chalk, faint, fill, green, ink, line, lit, night, red, screen_columns, yellow }
+import ./paint {
+  alarm, chalk, faint, fill, green, ink, line, lit, night, red, screen_columns, yellow,
+}
 import ./pile { bananas_on }
 import ./scene { warning_time }
 import ./stall { Refusal }
@@ -38,6 +40,11 @@ pub fn draw(edit frame: Frame, today: Day, refusal: Refusal?, finding: Size) {
 pub fn draw_question(edit frame: Frame) {
   fill(edit frame, 0, 22, screen_columns, 2, lit)
   frame.put(0, 23, " {question}".pad_end(screen_columns), ink(night, yellow, bold: true))
+}
+
+pub fn draw_save_failure(edit frame: Frame, row: Int, reason: Str) {
+  text = " The week wasn't saved: {reason}."
+  frame.put(0, row, text.pad_end(screen_columns), ink(chalk, alarm, bold: true))
 }
 
 pub fn draw_keys(edit frame: Frame, row: Int, keys: [(Str, Str)]) {

@@ -1,10 +1,12 @@
 // What the screen shows, and what each key does.
+import io
 import extra/term_ui as ui
 import extra/tui { Frame, Key }
 import ./app { App }
 import ./day { Action }
 import ./evening
 import ./paint { fill, night, screen_columns, screen_rows }
+import ./save
 import ./scene
 import ./status
 import ./summary
@@ -30,7 +32,7 @@ table action_for(key: Key) -> Action? {
 }
 
 // This runs again after every key or timer, so the state changes only inside a handler.
-pub fn show(edit app: App) {
+pub fn show(edit app: App, save_file: Path? = none) {
   offer_quit(edit app)
 
   // The game stands still while it can't be shown whole.
@@ -46,7 +48,7 @@ pub fn show(edit app: App) {
     if ui.is_pressed(:enter) { app.go_on() }
     match app.screen {
       :title => {}
-      :market => play(edit app)
+      :market => play(edit app, save_file)
       :evening(_) => browse(edit app)
       :summary => offer_next(edit app)
     }
@@ -74,7 +76,7 @@ fn offer_quit(edit app: App) {
   })
 }
 
-fn play(edit app: App) {
+fn play(edit app: App, save_file: Path?) {
   if app.today.phase is :watching(_) {
     if ui.is_pressed(:left) { app.move_in_findings(-1) }
     if ui.is_pressed(:right) { app.move_in_findings(1) }
@@ -88,7 +90,23 @@ fn play(edit app: App) {
     true
   })
 
-  if ui.every("clock", tick) { app.pass_time(tick) }
+  if ui.every("clock", tick) {
+    app.pass_time(tick)
+    if app.today.is_over() and save_file is some(file) { save_week(edit app, file) }
+  }
+}
+
+// It's a cleanup so that a signal doesn't cost the day that has just been played.
+fn save_week(edit app: App, file: Path) {
+  week = app.week else panic("only a week is saved")
+  records = as_cleanup(() => save.store(file, week, app.records)) catch e {
+    return app.note_unsaved(match e {
+      io.Error(error) => "{error.reason}"
+      save.Impossible(impossible) => "{impossible}"
+    })
+  }
+
+  app.note_saved(records)
 }
 
 fn browse(edit app: App) {
@@ -125,6 +143,10 @@ fn screen(app: App) -> Frame {
       week = app.week else panic("only a week has a summary")
       summary.draw(edit frame, week, app.records)
     }
+  }
+
+  if app.save_failure is some(reason) {
+    status.draw_save_failure(edit frame, if app.screen is :market { 22 } else { 0 }, reason)
   }
 
   frame

@@ -1,9 +1,12 @@
 // A Session runs the view with no terminal.
+import system { FakeDisk, FakeLog }
 import ./monkey { Spot }
 import ./pace { Pace }
 import ./pile
 import ./robber { robbery, way_to, week_of }
 import ./week { Outcome, Week }
+
+with Fs, Disk, FileInfo, FileControl = FakeDisk.new(), Log = FakeLog.new()
 
 const up = "\x1b[A"
 const down = "\x1b[B"
@@ -13,7 +16,7 @@ const left = "\x1b[D"
 // On this day the upper shelf is 3, 3, 3 and 2 high, and the first customer is at the top left.
 const seed = 23
 
-type Player { app: App, session: ui.Session }
+type Player { app: App, session: ui.Session, save_file: Path? = none }
 
 // A player who has read the title screen.
 fn Player.new(pace: Pace = :brisk) -> Player {
@@ -24,7 +27,8 @@ fn Player.new(pace: Pace = :brisk) -> Player {
 }
 
 fn Player.screen(edit self) -> Text {
-  frame = @session.render((edit provider) => with ui.View = edit provider { show(edit @app) })
+  frame =
+    @session.render((edit provider) => with ui.View = edit provider { show(edit @app, @save_file) })
   frame.text()
 }
 
@@ -116,7 +120,8 @@ fn Player.finish_raid(edit self) { @wait(@time_left() * 100 / @app.pace.percent)
 
 // The text that's drawn on red, row by row.
 fn Player.marks(edit self) -> List<Text> {
-  frame = @session.render((edit provider) => with ui.View = edit provider { show(edit @app) })
+  frame =
+    @session.render((edit provider) => with ui.View = edit provider { show(edit @app, @save_file) })
   frame.runs()
     .map(
       runs => runs.filter(run => run.style.background == paint.alarm).map(run => run.text).join("")
@@ -385,8 +390,12 @@ test "any keys at any size leave a screen to draw" (inputs: List<Input>) {
 }
 
 // A player on the next morning of a week.
-fn playing(week: Week) -> Player {
-  var player = Player { app: App.of_week(week), session: ui.Session.new((80, 24)) }
+fn playing(week: Week, save_file: Path? = none) -> Player {
+  past_title(App.of_week(week), save_file)
+}
+
+fn past_title(app: App, save_file: Path?) -> Player {
+  var player = Player { app, session: ui.Session.new((80, 24)), save_file }
   _ = player.screen()
   player.press("\r")
   player
@@ -604,4 +613,59 @@ test "the summary shows the best week so far, which may be its own" {
       == "Best relaxed week: 0 full suppers, and a total haul of {best_haul} (week {best_week})."
     player.press("n")
   }
+}
+
+// A player who runs the game again, and asks for another week at another pace.
+fn resuming(file: Path) -> Player {
+  saved = save.load(file) else panic("nothing was saved")
+  past_title(App.of_save(saved, Week.new(7, :relaxed)), file)
+}
+
+test "a week resumes on the morning after its last finished day" {
+  var first = playing(week_of([]), "week.sav")
+  first.press("\r")
+  first.stash(36)
+  expect not io.exists("week.sav")
+  first.finish_raid()
+
+  var second = resuming("week.sav")
+  morning = second.screen()
+  expect second.sign() == "Tuesday, week 23 · Larder 3 · 17 more needed tonight"
+  expect second.app.pace is :brisk and second.app.today.morning == day.Day.new(24).morning
+  first.press("\rn")
+  expect morning == first.screen() and second.odds() != [25, 25, 25, 25]
+  for _ in 0..3 {
+    first.press("\r")
+    second.press("\r")
+    expect second.screen() == first.screen()
+    first.finish_raid()
+    second.finish_raid()
+  }
+
+  var third = resuming("week.sav")
+  expect third.screen() == morning
+}
+
+test "a save that fails is on the screen, play goes on, and the next save catches up" {
+  var player = playing(week_of([]), "saves/week.sav")
+  player.press("\r")
+  player.stash(36)
+  player.press("\x1b")
+  player.finish_raid()
+  for key in ["n", "\r", "n"] {
+    expect player.screen().contains("The week wasn't saved: no such file or folder.")
+    player.press(key)
+  }
+
+  expect player.sign().starts_with("Tuesday") and not player.screen().contains("saved")
+  player.bring_home(0)
+  player.press("n")
+  expect player.screen().contains("Week 23 is lost") and player.screen().contains("wasn't saved")
+
+  io.make_folders("saves")
+  player.press("n")
+  player.bring_home(15)
+  expect not player.screen().contains("saved")
+  app = resuming("saves/week.sav").app
+  expect app.seed == 29 and app.records.best(:brisk)?.total_haul() == 18
 }
