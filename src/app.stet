@@ -1,4 +1,6 @@
 // The state of the interface around a day or a week. This module knows nothing about drawing.
+part two_weeks
+
 import ./day { Action, Day }
 import ./pace { Pace }
 import ./records { Records }

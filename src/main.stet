@@ -12,6 +12,9 @@ import ./save
 import ./view
 import ./week { Week }
 
+// The save is the only file, and it's only ever replaced whole.
+claim never uses files except [io.read, io.update]
+
 // Steal bananas behind the seller's back, and leave her stall looking as she remembers it.
 data Options {
   seed: u32?,       // play the day or the week that has this number
