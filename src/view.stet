@@ -38,10 +38,10 @@ pub fn show(edit app: App, save_file: Path? = none) {
   // The game stands still while it can't be shown whole.
   ui.with_size((columns, rows) => {
     if columns < screen_columns or rows < screen_rows {
+      if app.is_asking { ui.text(status.question) }
       ui.text(
         "Paused. The stall needs a terminal of {screen_columns} by {screen_rows}, and this is {columns} by {rows}."
       )
-      if app.is_asking { ui.text(status.question) }
       return
     }
 

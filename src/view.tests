@@ -564,7 +564,7 @@ test "the summary has each day's haul, supper and catch" {
 test "during a week's day Esc asks first, and Y quits" {
   var player = playing(week_of([]))
   player.press(each("", "\r"))
-  player.session.resize(each((80, 24), (60, 10)))
+  player.session.resize(each((80, 24), (60, 10), (20, 3)))
   player.press("\x1b")
   expect player.screen().contains("Really quit?") and not player.session.has_quit()
   player.press(each("y", "Y"))
