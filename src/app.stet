@@ -71,6 +71,10 @@ pub fn App.new(seed: u32, pace: Pace = :brisk) -> App {
   // The number that's shown is the number of the day that's played.
   claim result.seed == seed and identical(result.today, Day.new(seed))
 
+  // A single day allows five doubts, and has no yesterday.
+  claim result.today.seller.wariness.patience == 5
+  claim result.today.seller.wariness.yesterday.is_empty()
+
   App { pace, seed, today: Day.new(seed) }
 }
 
