@@ -6,6 +6,8 @@ You're a monkey. Whenever a customer distracts the fruit seller, you have a few 
     tmp/main                # a new day
     tmp/main --seed 23      # the same day every time
     tmp/main --relaxed      # the clock runs at half speed
+    tmp/main --week         # five days that can be won or lost
+    tmp/main --week --save week.sav
 
 It needs a terminal of 80 by 24 or more, and looks best in 256 colors.
 
@@ -13,14 +15,15 @@ It needs a terminal of 80 by 24 or more, and looks best in 256 colors.
 | Key | What it does |
 |-|-|
 | Enter | Brings the next customer, which starts the clock |
-| Arrows | ↓ drops you onto the stall, and then they move you |
+| Arrows | ↓ drops you onto the stall, and then they move you. After a look, ← and → step through what she noticed |
 | A, D | Pluck a banana from the left or the right of a bunch |
 | S | Scoops one from under the bunch, so that the pile sinks |
 | W | Turns the bunch round |
 | E | Fetches a lime at the crate, or props a pile up with one |
 | R | Puts a banana back, or a lime at the crate |
 | Space | Dives under the awning from anywhere, and stashes your bananas |
-| Esc | Quits |
+| N | In the evening, brings the next day or the week's summary, and after that the next week |
+| Esc | Quits. During a week's day it asks first, and Y quits |
 
 You have four paws, and can go down again as often as the clock allows.
 
@@ -33,15 +36,31 @@ Each customer draws her to one of the four corners, and she looks from there whe
 
 The places that she can see are lit, and the rest are in shadow. What she would notice is red, and a banana that she remembers on a bunch but that is gone is an outline. Each difference that she notices is a doubt, and makes her likelier to go to its corner. The odds are beside each corner. At the fifth doubt, or if she sees you, the game marks what gave you away, and she takes back the bananas that you hold and half of your stash.
 
+## A week
+With `--week` you have a troop to feed from Monday to Friday. Week S has the stalls and customers of days S to S+4. Each day's haul goes into the larder, the troop eats, and the rest keeps. One short supper loses the week, and five full ones win it. Being caught ends only that day.
+
+| | Monday | Tuesday | Wednesday | Thursday | Friday |
+|-|-|-|-|-|-|
+| The troop eats | 15 | 20 | 25 | 30 | 35 |
+| The doubt that catches you | 5th | 5th | 4th | 4th | 3rd |
+
+Yesterday's doubts draw her to their corners too, half as strongly as today's.
+
+`--save FILE` saves at the look that ends each day. An unfinished week resumes on its next morning, with its own number and pace. The file also keeps your best week at each pace. If it can't be read or isn't a possible save, the game leaves it alone and exits with 1.
+
 ## What's proved
 - **Bananas.** Every banana is on the stall, sold, in hand or in the stash, and they always add up to what she set out in the morning. No lime is made or lost either.
 - **What she notices.** Every raid ends with a look, in which she notices exactly the differences from her memory that are visible by the rules above. Each is one doubt.
 - **What she remembers.** She starts the day knowing the whole stall. After that she learns only what a look shows her, and the count on her side of a bunch that she sells from. If a pile has sunk out of sight, she guesses that it's one layer too low to see, so finding later that it's lower still is another doubt. Her own sale makes nothing wrong that was right.
 - **What she can't see makes no difference.** If two stalls look the same from her corner, she notices the same things, names the same giveaway and is left with the same memory and doubts. She also makes the same sale, and goes on to the same corner.
-- **Being caught.** A look catches you just when she can see you or it brings her doubts to five. The giveaway is you if she can see you, and otherwise the visible difference that looked largest to her. You lose the bananas that you hold and half of your stash, rounded down, and if you aren't caught you lose nothing.
-- **Her next corner.** Every raid begins with a fresh draw, in which each corner has one lot, and two more for each doubt about it.
+- **Being caught.** A look catches you just when she can see you or it brings her doubts to that day's limit. The giveaway is you if she can see you, and otherwise the visible difference that looked largest to her. You lose the bananas that you hold and half of your stash, rounded down, and if you aren't caught you lose nothing.
+- **Her next corner.** Every raid begins with a fresh draw, in which each corner has one lot, two more for each of today's doubts about it, and one more for each of yesterday's.
 - **The clock.** You can't touch the stall while she's watching. Each raid starts with its customer's whole time, your moves take none of it, and she looks when it runs out and no sooner. The day lasts until you're caught or the tenth customer has gone.
 - **Tricks.** A trick reaches only the pile where you stand, and one that's refused changes nothing. With a paw free, you can take any banana from that pile. R never makes a bunch fuller or a heap taller than she remembers. A dive always works, and you keep your limes.
+- **Suppers.** The hauls of a week's finished days equal what the troop has eaten plus the larder. A day is counted once, at the look that ends it. The troop eats its supper or else all that there is, and the week is over just when a supper is short or five have been eaten.
+- **Each morning of a week** is the fresh day with the next number, with that weekday's limit and just yesterday's doubts. Two days on which she noticed the same things lead to the same morning, whatever was stolen.
+- **Resuming.** If an evening's save is accepted, opening it leaves the game exactly as N would have, whatever the options say. That the game accepts every save that it writes is only tested.
+- **The best week.** A week replaces the best just when it's finished, at the same pace, and has more full suppers, or as many and a larger haul. Carrying the best from week to week is only tested.
 
 The proofs stop at the game's state, and assume that the random library does what it claims. They cover which differences are chosen to be red, but nothing that's drawn or worded.
 
@@ -50,8 +69,9 @@ The proofs stop at the game's state, and assume that the random library does wha
 - That the game's clock keeps to real time, at either pace, and pauses in a small terminal.
 - Which key does what, and the rest of what each trick does.
 - That her visits really follow the odds, and that each customer comes once.
-- That `--seed` chooses the day, and that without it the day is random.
+- That `--seed` chooses the day or the week, and that without it the day is random.
+- Saving: when it happens, which files are refused, that a failure, a crash or a power cut leaves the previous save whole, and that two games keep each other's best weeks.
 - Which of two equal differences is the giveaway.
-- The balance: a scripted monkey that covers up at two keys a second gets through the day, and one that only grabs doesn't.
+- The balance: a scripted monkey that covers up at two keys a second gets through the day, and one that only grabs doesn't. How hard a week is to win isn't tested.
 
 Indexes and arithmetic that aren't proved safe are checked at run time.
