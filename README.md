@@ -34,7 +34,7 @@ Each customer draws her to one of the four corners, and she looks from there whe
 - She sees limes in the pile at her elbow, and in a pile that has no loose banana left to cover them.
 - She sees you at any pile that she can see, and always on the scales or the crate.
 
-The places that she can see are lit, and the rest are in shadow. What she would notice is red, and a banana that she remembers on a bunch but that is gone is an outline. Each difference that she notices is a doubt, and makes her likelier to go to its corner. The odds are beside each corner. At the fifth doubt, or if she sees you, the game marks what gave you away, and she takes back the bananas that you hold and half of your stash.
+The places that she can see are lit, and the rest are in shadow. What she would notice is red, and a banana that she remembers on a bunch but that is gone is an outline. Each difference that she notices is a doubt, and makes her likelier to go to its corner. The odds are beside each corner. At the fifth doubt (or sooner, late in a week), or if she sees you, the game marks what gave you away, and she takes back the bananas that you hold and half of your stash.
 
 ## A week
 With `--week` you have a troop to feed from Monday to Friday. Week S has the stalls and customers of days S to S+4. Each day's haul goes into the larder, the troop eats, and the rest keeps. One short supper loses the week, and five full ones win it. Being caught ends only that day.
@@ -62,7 +62,7 @@ Yesterday's doubts draw her to their corners too, half as strongly as today's.
 - **Resuming.** If an evening's save is accepted, opening it leaves the game exactly as N would have, whatever the options say. That the game accepts every save that it writes is only tested.
 - **The best week.** A week replaces the best just when it's finished, at the same pace, and has more full suppers, or as many and a larger haul. Carrying the best from week to week is only tested.
 
-The proofs stop at the game's state, and assume that the random library does what it claims. They cover which differences are chosen to be red, but nothing that's drawn or worded.
+The proofs stop at the game's state, and assume that the random and JSON libraries do what they claim. They cover which differences are chosen to be red, but nothing that's drawn or worded.
 
 ## What's only tested
 - Everything on the screen. Whole days of random keys check that the numbers add up, that the fruit drawn is the fruit that's there, where the marks, the light and the odds go, and what the planks say.
