@@ -1,10 +1,10 @@
 # Notes
 
 ## Open questions
-The ticket for the week leaves these open. They're decided here, and the owner may want them otherwise.
-- **Which pace does the week after a resumed one have?** The resumed week's, whatever the options say, since N never changes the pace.
-- **When is it "during a week's day", for Esc?** Whenever the market is on the screen, from the morning until Enter brings the evening. On the title screen, in the evening and at the summary, Esc quits at once, even if the week isn't saved.
-- **Are Ctrl-C and Ctrl-Z "any other key"?** No. They interrupt and suspend the game even while it's asking.
+The ticket for the chef leaves these open. They're decided here, and the owner may want them otherwise.
+- **How does she count the side of a bunch that faces away from her?** As she remembers it. Its true count would let a theft that she never saw change her sale, against rules 2 and 9. So a bunch that's been robbed from behind can still be her fullest.
+- **Can she "find" a bunch that's behind a taller pile?** No, even if it's the fullest. What she could sell from it would depend on what she can't see, against the same rules.
+- **Does the chef's sale displace the warning about what's in red?** No. It's reported just when any other sale would be.
 
 ## Rules that must always hold
 1. Every banana is on the stall, sold, in hand or in the stash, and the total never changes.
@@ -16,12 +16,16 @@ The ticket for the week leaves these open. They're decided here, and the owner m
 7. The hauls of a week's finished days always equal what the troop has eaten plus the larder. No day counts twice.
 8. A resumed week plays exactly as it would have from that morning if I'd never quit.
 9. Only what she noticed follows her into tomorrow. A theft that she never saw changes nothing that she does.
+10. The chef buys two bananas at most, from one bunch, and each counts as sold.
+11. Every other customer gets just the usual sale, which is given below.
 
 ## Other rules that a player would notice
 ### Any day
 - Between customers the game waits for Enter. Her next corner is drawn only then, and may be the same one.
 - The ten customers come in a random order, and each holds her for a time of their own, from 5 to 11 seconds. The screen warns for the last 2.
-- As a customer arrives, she sells one banana from the corner that she last looked from: off the side that faces her, of the nearest bunch in view that has one there. If neither has, she sells none.
+- The usual sale: as any customer but the chef arrives, she sells one banana from the corner that she last looked from: off the side that faces her, of the nearest bunch in view that has one there. If neither has, she sells none.
+- As the chef arrives, she picks among the bunches in view that have a banana on her side, on the shelf that she last looked from. She takes the fullest, by the side that she sees plus the far side as she remembers it, and of equals the nearest. The heap doesn't count. He buys two off her side, or one if that's all there is, or nothing if she has no such bunch.
+- The line under the customer's remark says how many were bought and from which pile, or that the chef bought nothing. It gives way to advice while the monkey is on the stall or anything is red.
 - She remembers each thing as she last saw it, from whichever corner. She built the display herself, so in the morning she knows all of it.
 - One noticed difference doesn't end the day. It's one doubt whatever its size, and doubts last all day. She then remembers the thing as it now is, so putting it right is a new difference.
 - One sunken pile can cost two doubts. When it sinks out of her sight, she takes it to be just one layer too low to see, and finding later that it's lower still is a second doubt. That shows in red beforehand.
@@ -42,13 +46,15 @@ The ticket for the week leaves these open. They're decided here, and the owner m
 - The market shows the larder as it was that morning, even after the last look. Bananas in hand don't count toward tonight until they're stashed.
 - The fifth doubt catches you on Monday and Tuesday, the fourth on Wednesday and Thursday, and the third on Friday. The meter starts each day empty.
 - Each of yesterday's doubts, including all from the last look, gives its corner one extra lot all day. Older doubts give none, and Monday has none.
-- N in the evening brings the next morning, or the summary once the week is over. N there starts week S+5 afresh.
-- During a week's day Esc asks first. Y quits, and any other key only dismisses the question. The clock runs on, and the question outlasts her look.
+- N in the evening brings the next morning, or the summary once the week is over. N there starts week S+5 afresh, at the same pace. After a resumed week that's the resumed week's pace, whatever the options say.
+- Esc asks first whenever a week's market is on the screen, from the morning until Enter brings the evening. On the title screen, in the evening and at the summary it quits at once, even if the week isn't saved.
+- When Esc has asked, Y quits, Ctrl-C and Ctrl-Z still interrupt and suspend the game, and any other key only dismisses the question. The clock runs on, and the question outlasts her look.
 - The best finished week at each pace has the most full suppers, then the largest total haul, and then is the earlier. The summary's best counts the week that it sums up. Without `--save`, it's the best since the game was started.
 
 ### Saving
 - `--save FILE` needs `--week`, and saves at the look that ends each day. Nothing else is ever written.
 - An unfinished saved week resumes on the morning after its last finished day, with its own number and pace. With a finished week or no file, the options choose a new week.
 - A file that's unreadable, or isn't a possible save, is left untouched, and the game exits with 1. A save is impossible if its suppers break the rules above, a haul is more than that day's stall could give, its doubts don't fit its catch, or a best week is unfinished, at the wrong pace or beaten by the saved one. Whether anyone is quick enough for its hauls isn't judged.
+- A stall is taken to give all but one of its bananas, even if the chef comes first. He used to buy only one, and saves from then still load.
 - If saving fails, the screen says so until the next morning, and play goes on. The previous save stays whole, and the next save that works catches up.
 - If two games share a file, it holds the week of whichever saved last, and the best weeks of both. If it stops being a possible save during play, it's left untouched and saving fails.
