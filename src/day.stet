@@ -6,7 +6,7 @@ import ./customers { Customer }
 import ./layout { PileId }
 import ./monkey { Direction, Spot, Trick, is_in_sight, is_restoring, scales }
 import ./pile { Count, Pile, Piles, bananas_on }
-import ./seller { Memory, Seller, Wariness, draw_lot, pile_to_sell_from }
+import ./seller { Memory, Sale, Seller, Wariness, draw_lot, usual_sale }
 import ./sight { Feature, look_alike, remembered_after_look, true_count, visibly_differs }
 import ./stall { Stall }
 
@@ -43,7 +43,7 @@ pub fn Verdict.findings(self) -> List<Finding> {
   [giveaway] + differences.filter(finding => finding != giveaway)
 }
 
-pub data Raid { customer: Customer, time_left: Duration, bought_from: PileId? }
+pub data Raid { customer: Customer, time_left: Duration, sale: Sale? }
 
 pub type Phase = watching(Verdict) | distracted(Raid)
 
@@ -182,8 +182,8 @@ pub fn Day.call_customer(edit self) {
     @phase is :distracted(raid)
       and old @queue == [raid.customer] + @queue
       and raid.time_left == raid.customer.time
-      and raid.bought_from == pile_to_sell_from(old @stall.piles, old @seller.corner)
-      and @stall.sold == old @stall.sold + (if raid.bought_from is none { 0 } else { 1 })
+      and raid.sale == usual_sale(old @stall.piles, old @seller.corner)
+      and @stall.sold == old @stall.sold + (if raid.sale is some(sale) { sale.count } else { 0 })
       and @monkey is none
   }
 
@@ -198,10 +198,10 @@ pub fn Day.call_customer(edit self) {
 
   if @phase is :distracted(_) or @is_over() { return }
   customer = @queue.remove(0)
-  bought_from = @seller.sell(edit @stall)
+  sale = @seller.sell(edit @stall)
   @seller.walk(edit @rng)
   @monkey = none
-  @phase = :distracted(Raid { customer, time_left: customer.time, bought_from })
+  @phase = :distracted(Raid { customer, time_left: customer.time, sale })
 }
 
 pub fn Day.act(edit self, action: Action) {

@@ -198,9 +198,14 @@ pub fn draw_lot(lots: [Corner], take rng: Rng) -> (Corner, Rng) {
   (lots[at], rng)
 }
 
-// Sells a banana from the nearest bunch in her corner that shows her one. Returns its pile, or none
-// if neither does.
-pub fn Seller.sell(edit self, edit stall: Stall) -> PileId? {
+// What a customer bought: `count` bananas from the bunch on one pile.
+pub data Sale { pile: PileId, count: Purchase }
+
+pub type Purchase = Int where 1 <= it <= 2
+
+// Sells a banana from the nearest bunch in her corner that shows her one. Returns none if neither
+// does.
+pub fn Seller.sell(edit self, edit stall: Stall) -> Sale? {
   // A sale makes nothing look wrong that looked right.
   claim every feature: Feature {
     if (old @memory).recall(feature) == true_count(old stall.piles, feature) {
@@ -208,12 +213,14 @@ pub fn Seller.sell(edit self, edit stall: Stall) -> PileId? {
     }
   }
 
-  claim result == pile_to_sell_from(old stall.piles, @corner)
+  claim result == usual_sale(old stall.piles, @corner)
 
-  // One banana goes from her side of that bunch. She notes that, and learns nothing else.
+  // The bananas go from her side of that bunch. She notes that, and learns nothing else.
   claim every feature: Feature {
-    if result == feature.pile and feature.aspect == :bunch(@corner.side) {
-      true_count(stall.piles, feature) == true_count(old stall.piles, feature) - 1
+    if result is some(sale)
+        and sale.pile == feature.pile
+        and feature.aspect == :bunch(@corner.side) {
+      true_count(stall.piles, feature) == true_count(old stall.piles, feature) - sale.count
         and @memory.recall(feature) == true_count(stall.piles, feature)
     } else {
       true_count(stall.piles, feature) == true_count(old stall.piles, feature)
@@ -221,7 +228,7 @@ pub fn Seller.sell(edit self, edit stall: Stall) -> PileId? {
     }
   }
 
-  claim stall.sold == old stall.sold + if result is none { 0 } else { 1 }
+  claim stall.sold == old stall.sold + if result is some(sale) { sale.count } else { 0 }
   claim stall.in_hand == old stall.in_hand and stall.stash == old stall.stash
   claim stall.total == old stall.total
   claim @corner == old @corner and @doubts == old @doubts
@@ -231,17 +238,17 @@ pub fn Seller.sell(edit self, edit stall: Stall) -> PileId? {
     id = pile_at(@corner.shelf, side, depth)
     showing = stall.piles[id].bananas_in(:bunch(side))
     if showing > 0 and is_in_view(stall.piles, @corner, id) {
-      stall.sell(id, side)
+      stall.sell(id, side, 1)
       @memory.note(Feature { pile: id, aspect: :bunch(side) }, showing - 1)
-      return id
+      return Sale { pile: id, count: 1 }
     }
   }
 
   none
 }
 
-// The nearest pile in her corner that shows her a banana.
-pub spec fn pile_to_sell_from(piles: Piles, corner: Corner) -> PileId? {
+// One banana, from the nearest pile in her corner that shows her one.
+pub spec fn usual_sale(piles: Piles, corner: Corner) -> Sale? {
   (outer, inner): (PileId, PileId) = match corner {
     :upper_left => (0, 1)
     :upper_right => (3, 2)
@@ -249,8 +256,8 @@ pub spec fn pile_to_sell_from(piles: Piles, corner: Corner) -> PileId? {
     :lower_right => (7, 6)
   }
 
-  if shows_a_banana(piles, corner, outer) { return outer }
-  if shows_a_banana(piles, corner, inner) { inner } else { none }
+  if shows_a_banana(piles, corner, outer) { return Sale { pile: outer, count: 1 } }
+  if shows_a_banana(piles, corner, inner) { Sale { pile: inner, count: 1 } } else { none }
 }
 
 pub spec fn shows_a_banana(piles: Piles, corner: Corner, id: PileId) -> Bool {

@@ -53,7 +53,10 @@ test "she notices a difference only once" (piles: Piles, corner: Corner) {
 
 test "she sells from the nearest bunch, then the next, and remembers doing so" {
   var stall = morning(), seller = standing_at(:lower_right)
-  for id in [7, 7, 7, 6, 6, 6] { expect seller.sell(edit stall) is some(from) and from == id }
+  for id in [7, 7, 7, 6, 6, 6] {
+    expect seller.sell(edit stall) == Sale { pile: id, count: 1 }
+  }
+
   expect seller.sell(edit stall) is none
   expect stall.sold == 6 and seller.look(stall.piles) == [] and seller.memory.bananas() == 66
 }
@@ -65,7 +68,7 @@ test "she doesn't take a lime that she has seen for a banana" {
 test "a sale doesn't show her the far side of the bunch" {
   var stall = morning(), seller = standing_at(:upper_left)
   stall.steal(0, :bunch(:right))
-  expect seller.sell(edit stall) == 0
+  expect seller.sell(edit stall) == Sale { pile: 0, count: 1 }
   seller.corner = :upper_right
   expect seller.look(stall.piles) == [Feature { pile: 0, aspect: :bunch(:right) }]
 }

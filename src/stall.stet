@@ -1,6 +1,6 @@
 // Where every banana and lime is. Only this module can move one.
 import ./layout { PileId, Side }
-import ./pile { Part, Pile, Piles, bananas_on }
+import ./pile { Count, Part, Pile, Piles, bananas_on }
 
 // A monkey has four paws, and each holds a banana or a lime.
 pub const paws = 4
@@ -122,12 +122,12 @@ pub fn Stall.stash_bananas(edit self) {
   @in_hand = 0
 }
 
-pub fn Stall.sell(edit self, id: PileId, side: Side) {
-  require @piles[id].bananas_in(:bunch(side)) > 0
-  claim @sold == old @sold + 1
+pub fn Stall.sell(edit self, id: PileId, side: Side, count: Count) {
+  require @piles[id].bananas_in(:bunch(side)) >= count
+  claim @sold == old @sold + count
 
-  @piles[id].remove_banana(:bunch(side))
-  @sold += 1
+  if side is :left { @piles[id].left -= count } else { @piles[id].right -= count }
+  @sold += count
 }
 
 // The seller recovers what's in hand and half the stash, and sells them off as bruised. Returns how

@@ -101,9 +101,9 @@ proof fn same_memory(a: Memory, b: Memory) {
 proof fn alike_sale(a: Piles, b: Piles, corner: layout.Corner) {
   require look_alike(a, b, corner)
 
-  claim seller.pile_to_sell_from(a, corner) == seller.pile_to_sell_from(b, corner)
-  claim if seller.pile_to_sell_from(a, corner) is some(pile) {
-    near_side = Feature { pile, aspect: :bunch(corner.side) }
+  claim seller.usual_sale(a, corner) == seller.usual_sale(b, corner)
+  claim if seller.usual_sale(a, corner) is some(sale) {
+    near_side = Feature { pile: sale.pile, aspect: :bunch(corner.side) }
     sight.true_count(a, near_side) == sight.true_count(b, near_side)
   }
 
