@@ -6,7 +6,7 @@ import ./customers { Customer }
 import ./layout { PileId }
 import ./monkey { Direction, Spot, Trick, is_in_sight, is_restoring, scales }
 import ./pile { Count, Pile, Piles, bananas_on }
-import ./seller { Memory, Sale, Seller, Wariness, draw_lot, usual_sale }
+import ./seller { Memory, Sale, Seller, Wariness, draw_lot, is_right_sale }
 import ./sight { Feature, look_alike, remembered_after_look, true_count, visibly_differs }
 import ./stall { Stall }
 
@@ -172,7 +172,7 @@ pub fn Day.is_over(self) -> Bool {
 
 pub fn Day.customers_so_far(self) -> Int { Customer.all.size - @queue.size }
 
-// She sells a banana from where she has just looked, and the customer draws her off to the corner
+// She makes a sale from where she has just looked, and the customer draws her off to the corner
 // from which she'll look next.
 pub fn Day.call_customer(edit self) {
   claim if (old @phase) is :distracted(_) or (old self).is_over() { identical(self, old self) }
@@ -182,7 +182,7 @@ pub fn Day.call_customer(edit self) {
     @phase is :distracted(raid)
       and old @queue == [raid.customer] + @queue
       and raid.time_left == raid.customer.time
-      and raid.sale == usual_sale(old @stall.piles, old @seller.corner)
+      and is_right_sale(old @seller, raid.customer, old @stall.piles, raid.sale)
       and @stall.sold == old @stall.sold + (if raid.sale is some(sale) { sale.count } else { 0 })
       and @monkey is none
   }
@@ -198,7 +198,7 @@ pub fn Day.call_customer(edit self) {
 
   if @phase is :distracted(_) or @is_over() { return }
   customer = @queue.remove(0)
-  sale = @seller.sell(edit @stall)
+  sale = @seller.sell(customer, edit @stall)
   @seller.walk(edit @rng)
   @monkey = none
   @phase = :distracted(Raid { customer, time_left: customer.time, sale })

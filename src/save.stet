@@ -69,7 +69,7 @@ fn could_be_played(week: Week) -> Bool {
 }
 
 fn could_end_with(morning: Day, outcome: Outcome) -> Bool {
-  // The first customer always buys a banana.
+  // The first customer always buys a banana. A chef buys two, but in older saves he bought one.
   largest_stash = morning.stall.total - 1
   largest_haul = if outcome.caught is none { largest_stash } else { largest_stash.ceil_div(2) }
   if outcome.haul > largest_haul { return false }

@@ -37,7 +37,7 @@ test "a day on which any amount of the stall is stripped is possible" {
   var week = Week.new(u32(each(20..26)), :brisk)
   var raid = week.morning()
   raid.call_customer()
-  for count in 0..raid.stall.total {
+  for count in 0..=reckless.count_bananas(raid.stall.piles) {
     var today = copy raid
     for action in robber.robbery(today, count) { today.act(action) }
     while not today.is_over() {
@@ -65,6 +65,14 @@ test "a haul is no more than the stall could give" {
   expect parse(monday(`"haul":70,"doubts":[]`, 15, 55)) fails Impossible {}
   expect parse(monday(`"haul":35,"caught":"seen","doubts":[]`, 15, 20)).week.larder() == 20
   expect parse(monday(`"haul":36,"caught":"seen","doubts":[]`, 15, 21)) fails Impossible {}
+}
+
+test "a save still loads from when a chef who came first bought only one" {
+  morning = Day.new(27)
+  expect morning.queue[0] is :chef and morning.stall.total == 69
+  (outcome, left) =
+    each((`"haul":68,"doubts":[]`, 53), (`"haul":34,"caught":"seen","doubts":[]`, 19))
+  expect parse(monday(outcome, 15, left).replace(`"seed":23`, `"seed":27`)).week.larder() == left
 }
 
 test "the supper has to follow from the haul" {

@@ -1,6 +1,7 @@
 // The seller: where she stands, what she remembers, and which corners she distrusts.
 import random { Rng }
-import ./layout { Corner, PileId, corner_of, pile_at, pile_count }
+import ./customers { Customer }
+import ./layout { Corner, PileId, corner_of, pile_at, pile_count, piles_per_shelf }
 import ./pile { Count, Pile, Piles }
 import ./sight { Feature, all_features, is_in_view, is_visible, shows_change, sighting }
 import ./sight { has_line_of_sight, remembered_after_look, true_count, visibly_differs }
@@ -203,9 +204,9 @@ pub data Sale { pile: PileId, count: Purchase }
 
 pub type Purchase = Int where 1 <= it <= 2
 
-// Sells a banana from the nearest bunch in her corner that shows her one. Returns none if neither
-// does.
-pub fn Seller.sell(edit self, edit stall: Stall) -> Sale? {
+// Sells the chef two bananas from the fullest bunch on her shelf, and anyone else one from the
+// nearest bunch in her corner. Returns none if she has no bunch to offer.
+pub fn Seller.sell(edit self, customer: Customer, edit stall: Stall) -> Sale? {
   // A sale makes nothing look wrong that looked right.
   claim every feature: Feature {
     if (old @memory).recall(feature) == true_count(old stall.piles, feature) {
@@ -213,7 +214,7 @@ pub fn Seller.sell(edit self, edit stall: Stall) -> Sale? {
     }
   }
 
-  claim result == usual_sale(old stall.piles, @corner)
+  claim is_right_sale(old self, customer, old stall.piles, result)
 
   // The bananas go from her side of that bunch. She notes that, and learns nothing else.
   claim every feature: Feature {
@@ -234,17 +235,64 @@ pub fn Seller.sell(edit self, edit stall: Stall) -> Sale? {
   claim @corner == old @corner and @doubts == old @doubts
 
   side = @corner.side
-  for depth in 0..2 {
-    id = pile_at(@corner.shelf, side, depth)
-    showing = stall.piles[id].bananas_in(:bunch(side))
-    if showing > 0 and is_in_view(stall.piles, @corner, id) {
-      stall.sell(id, side, 1)
-      @memory.note(Feature { pile: id, aspect: :bunch(side) }, showing - 1)
-      return Sale { pile: id, count: 1 }
-    }
+  offers = @bunches_on_offer(stall.piles)
+  (choice, wanted): (PileId?, Purchase) = if customer is :chef {
+    (offers.max_by(id => @fullness(stall.piles, id)), 2)
+  } else {
+    (offers.first_where(id => corner_of(id) == @corner), 1)
   }
 
-  none
+  pile = try choice
+  showing = stall.piles[pile].bananas_in(:bunch(side))
+  count = min(wanted, showing)
+  stall.sell(pile, side, count)
+  @memory.note(Feature { pile, aspect: :bunch(side) }, showing - count)
+  Sale { pile, count }
+}
+
+// The piles on her shelf whose bunches show her a banana, with the nearest first.
+fn Seller.bunches_on_offer(self, piles: Piles) -> List<PileId> {
+  List
+    .filled_by(piles_per_shelf, depth => pile_at(@corner.shelf, @corner.side, depth))
+    .filter(id => is_in_view(piles, @corner, id) and piles[id].bananas_in(:bunch(@corner.side)) > 0)
+}
+
+// She can't see the far side of a bunch, so she counts that as she remembers it.
+fn Seller.fullness(self, piles: Piles, id: PileId) -> Size {
+  far_side = Feature { pile: id, aspect: :bunch(@corner.side.opposite()) }
+  piles[id].bananas_in(:bunch(@corner.side)) + @memory.recall(far_side)
+}
+
+// The chef gets two, or the only one, from a bunch that she prefers to every other that she can
+// find. Everyone else gets the usual sale.
+pub spec fn is_right_sale(her: Seller, customer: Customer, piles: Piles, sale: Sale?) -> Bool {
+  if customer is not :chef { return sale == usual_sale(piles, her.corner) }
+  bought = sale else return every id: PileId { not can_find(piles, her.corner, id) }
+  showing = true_count(piles, Feature { pile: bought.pile, aspect: :bunch(her.corner.side) })
+  can_find(piles, her.corner, bought.pile)
+    and bought.count == (if showing == 1 { 1 } else { 2 })
+    and every other: PileId {
+      if other != bought.pile and can_find(piles, her.corner, other) {
+        prefers(her, piles, bought.pile, other)
+      }
+    }
+}
+
+spec fn can_find(piles: Piles, corner: Corner, id: PileId) -> Bool {
+  (id < 4) == (corner.shelf is :upper) and shows_a_banana(piles, corner, id)
+}
+
+// Whether the bunch on `a` seems fuller to her than the one on `b`, or as full and is nearer.
+spec fn prefers(her: Seller, piles: Piles, a: PileId, b: PileId) -> Bool {
+  lead = seems_to_hold(her, piles, a) - seems_to_hold(her, piles, b)
+  lead > 0 or (lead == 0 and if her.corner.side is :left { a < b } else { a > b })
+}
+
+spec fn seems_to_hold(her: Seller, piles: Piles, id: PileId) -> Int {
+  match her.corner.side {
+    :left => piles[id].left + her.memory.piles[id].right
+    :right => her.memory.piles[id].left + piles[id].right
+  }
 }
 
 // One banana, from the nearest pile in her corner that shows her one.
