@@ -101,6 +101,8 @@ fn advice(today: Day, raid: Raid) -> Text {
     "She'll notice what's in red. Turn it, prop it or put something back."
   } else if today.monkey is not none {
     "It all looks right from the {today.seller.corner.title}."
+  } else if raid.customer is :chef {
+    "The chef bought {words.purchase(raid.sale)}. ↓ drops onto the stall."
   } else if raid.sale is some(sale) {
     "She has sold one from {words.pile_name(sale.pile)}. ↓ drops onto the stall."
   } else {

@@ -1,4 +1,5 @@
 import ./reckless { count_bananas, days, numbers_in, states_of_day }
+import ./seller
 
 fn drawn(today: Day) -> Text {
   var frame = paint.blank_screen()
@@ -56,6 +57,15 @@ test "the advice says that it looks right only when it does" {
     expect screen.contains("She'll notice") == would_notice
     expect screen.contains("It all looks right") == (not would_notice and today.monkey is not none)
   }
+}
+
+test "the chef's sale fits the screen, whichever pile it's from" {
+  sale = seller.Sale { pile: each(0..8), count: each(1, 2) }
+  var frame = paint.blank_screen()
+  draw_raid(edit frame, Day.new(27), Raid { customer: :chef, time_left: 8s, sale }, none)
+  count = ["one", "two"][sale.count - 1]
+  expect frame.text().lines()[21].trim()
+    == "The chef bought {count} from {words.pile_name(sale.pile)}. ↓ drops onto the stall."
 }
 
 test "the clock shows the time that's left, and warns a monkey on the stall for the last 2 seconds" {

@@ -1,7 +1,7 @@
 // How the game puts a difference into words.
 import ./layout { PileId, corner_of, depth_of }
 import ./pile { Piles }
-import ./seller { Memory }
+import ./seller { Memory, Sale }
 import ./sight { Feature, actual }
 
 pub type Change = gap | extra | sunk | grown | limes | fewer_limes
@@ -28,6 +28,11 @@ pub table label(change: Change) -> Str {
 pub fn pile_name(id: PileId) -> Text {
   corner = corner_of(id)
   "the {if depth_of(id, corner.side) == 0 { "outer" } else { "inner" }} {corner.title} pile"
+}
+
+pub fn purchase(sale: Sale?) -> Text {
+  bought = sale else return "nothing"
+  "{if bought.count == 1 { "one" } else { "two" }} from {pile_name(bought.pile)}"
 }
 
 pub fn describe(feature: Feature, piles: Piles, memory: Memory) -> Text {
