@@ -187,6 +187,18 @@ pub fn Day.call_customer(edit self) {
       and @monkey is none
   }
 
+  // Nobody buys more than two bananas, and only the chef more than one. They come off one bunch.
+  claim @stall.sold - old @stall.sold <= if (old @queue).first() == :chef { 2 } else { 1 }
+  claim every id: PileId {
+    (before, after) = (old @stall.piles[id], @stall.piles[id])
+    if after != before {
+      after.loose == before.loose
+        and @phase is :distracted(raid)
+        and raid.sale is some(sale)
+        and sale.pile == id
+    }
+  }
+
   // Her sale makes nothing look wrong that looked right, and costs the monkey nothing.
   claim every feature: Feature {
     if (old @seller.memory).recall(feature) == true_count(old @stall.piles, feature) {

@@ -296,7 +296,7 @@ spec fn seems_to_hold(her: Seller, piles: Piles, id: PileId) -> Int {
 }
 
 // One banana, from the nearest pile in her corner that shows her one.
-pub spec fn usual_sale(piles: Piles, corner: Corner) -> Sale? {
+spec fn usual_sale(piles: Piles, corner: Corner) -> Sale? {
   (outer, inner): (PileId, PileId) = match corner {
     :upper_left => (0, 1)
     :upper_right => (3, 2)

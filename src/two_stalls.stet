@@ -47,7 +47,7 @@ fn noticed(day: Day) -> List<Feature>? {
   if day.phase is :watching(verdict) { verdict.noticed } else { none }
 }
 
-// She sells from the same pile, remembers the same, and goes on to the same corner.
+// She sells as many from the same pile, remembers the same, and goes on to the same corner.
 pub fn alike_stalls_get_the_same_sale(edit a: Day, edit b: Day) -> Bool {
   proved require are_alike(a, b)
   claim result
@@ -56,6 +56,7 @@ pub fn alike_stalls_get_the_same_sale(edit a: Day, edit b: Day) -> Bool {
   a.call_customer()
   b.call_customer()
 
+  prove a.phase == b.phase
   proof same_memory(a.seller.memory, b.seller.memory)
   a.seller == b.seller and a.phase == b.phase
 }
@@ -97,18 +98,16 @@ proof fn same_memory(a: Memory, b: Memory) {
   }
 }
 
-// Her choice of a bunch to sell from rests only on what she can see.
+// The same bunches are on offer at both stalls, and each shows her as many bananas.
 proof fn alike_sale(a: Piles, b: Piles, corner: layout.Corner) {
   require look_alike(a, b, corner)
 
-  claim seller.usual_sale(a, corner) == seller.usual_sale(b, corner)
-  claim if seller.usual_sale(a, corner) is some(sale) {
-    near_side = Feature { pile: sale.pile, aspect: :bunch(corner.side) }
-    sight.true_count(a, near_side) == sight.true_count(b, near_side)
-  }
-
-  prove every pile: PileId {
+  claim every pile: PileId {
+    near_side = Feature { pile, aspect: :bunch(corner.side) }
     seller.shows_a_banana(a, corner, pile) == seller.shows_a_banana(b, corner, pile)
+      and if seller.shows_a_banana(a, corner, pile) {
+        true_count(a, near_side) == true_count(b, near_side)
+      }
   } by {
     spec near_side = Feature { pile, aspect: :bunch(corner.side) }
     prove sight.is_visible(a, corner, near_side) == sight.is_visible(b, corner, near_side)
