@@ -36,6 +36,13 @@ Each customer draws her to one of the four corners, and she looks from there whe
 
 The places that she can see are lit, and the rest are in shadow. What she would notice is red, and a banana that she remembers on a bunch but that is gone is an outline. Each difference that she notices is a doubt, and makes her likelier to go to its corner. The odds are beside each corner. At the fifth doubt (or sooner, late in a week), or if she sees you, the game marks what gave you away, and she takes back the bananas that you hold and half of your stash.
 
+## The chef
+As a customer arrives, she sells one banana from the corner that she last looked from. But the chef wants her best bunch, so get to it before he does. She picks the fullest one that she can find on the shelf that she last looked from, and sells him two off the side that faces her.
+- Both sides of a bunch count, and the heap doesn't. She counts the far side as she remembers it.
+- Of equally full bunches, she picks the nearest.
+- She passes over a bunch that's behind a taller pile, or has no banana on her side.
+- If her pick has only one on her side, he buys just that. If she has nothing to offer, he buys nothing, and still holds her for his 8 seconds.
+
 ## A week
 With `--week` you have a troop to feed from Monday to Friday. Week S has the stalls and customers of days S to S+4. Each day's haul goes into the larder, the troop eats, and the rest keeps. One short supper loses the week, and five full ones win it. Being caught ends only that day.
 
@@ -50,6 +57,7 @@ Yesterday's doubts draw her to their corners too, half as strongly as today's.
 
 ## What's proved
 - **Bananas.** Every banana is on the stall, sold, in hand or in the stash, and they always add up to what she set out in the morning. No lime is made or lost either.
+- **Sales.** The chef gets just the sale that's described above: two bananas at most, from one bunch. Everyone else gets one, from the nearest bunch in view in her corner that has one on her side, or none if there's no such bunch. Each counts as sold, and nothing else on the stall changes.
 - **What she notices.** Every raid ends with a look, in which she notices exactly the differences from her memory that are visible by the rules above. Each is one doubt.
 - **What she remembers.** She starts the day knowing the whole stall. After that she learns only what a look shows her, and the count on her side of a bunch that she sells from. If a pile has sunk out of sight, she guesses that it's one layer too low to see, so finding later that it's lower still is another doubt. Her own sale makes nothing wrong that was right.
 - **What she can't see makes no difference.** If two stalls look the same from her corner, she notices the same things, names the same giveaway and is left with the same memory and doubts. She also makes the same sale, and goes on to the same corner.
