@@ -56,19 +56,20 @@ Yesterday's doubts draw her to their corners too, half as strongly as today's.
 `--save FILE` saves at the look that ends each day. An unfinished week resumes on its next morning, with its own number and pace. The file also keeps your best week at each pace. If it can't be read or isn't a possible save, the game leaves it alone and exits with 1.
 
 ## What's proved
+A raid is the time that one customer keeps her back turned.
 - **Bananas.** Every banana is on the stall, sold, in hand or in the stash, and they always add up to what she set out in the morning. No lime is made or lost either.
-- **Sales.** The chef gets just the sale that's described above: two bananas at most, from one bunch. Everyone else gets one, from the nearest bunch in view in her corner that has one on her side, or none if there's no such bunch. Each counts as sold, and nothing else on the stall changes.
+- **Sales.** The chef gets just the sale that's described above: two bananas at most, from one bunch. Everyone else gets one, from the corner that she last looked from. It comes off the nearest bunch there that shows her a banana, and if neither does, she sells none. Each banana counts as sold, and nothing else on the stall changes.
 - **What she notices.** Every raid ends with a look, in which she notices exactly the differences from her memory that are visible by the rules above. Each is one doubt.
-- **What she remembers.** She starts the day knowing the whole stall. After that she learns only what a look shows her, and the count on her side of a bunch that she sells from. If a pile has sunk out of sight, she guesses that it's one layer too low to see, so finding later that it's lower still is another doubt. Her own sale makes nothing wrong that was right.
-- **What she can't see makes no difference.** If two stalls look the same from her corner, she notices the same things, names the same giveaway and is left with the same memory and doubts. She also makes the same sale, and goes on to the same corner.
-- **Being caught.** A look catches you just when she can see you or it brings her doubts to that day's limit. The giveaway is you if she can see you, and otherwise the visible difference that looked largest to her. You lose the bananas that you hold and half of your stash, rounded down, and if you aren't caught you lose nothing.
-- **Her next corner.** Every raid begins with a fresh draw, in which each corner has one lot, two more for each of today's doubts about it, and one more for each of yesterday's.
+- **What she remembers.** She starts the day knowing the whole stall. After that she learns only what a look shows her, and the count on her side of a bunch that she sells from. If a pile has sunk out of sight, she guesses that it's one layer too low to see, so finding later that it's lower still is another doubt. Her own sale never creates a difference.
+- **What she can't see makes no difference.** If two stalls look the same from her corner, she notices the same things, catches you for the same reason if at all, and is left with the same memory and doubts. She also makes the same sale, and goes on to the same corner.
+- **Being caught.** A look catches you just when she can see you or it brings her doubts to that day's limit. If she can see you, that's what gives you away. Otherwise it's the visible difference that looked largest to her. You lose the bananas that you hold and half of your stash, rounded down, and if you aren't caught you lose nothing.
+- **Her next corner.** Every raid begins with a fresh lottery for her corner. Each corner has one ticket, two more for each of today's doubts about it, and one more for each of yesterday's.
 - **The clock.** You can't touch the stall while she's watching. Each raid starts with its customer's whole time, your moves take none of it, and she looks when it runs out and no sooner. The day lasts until you're caught or the tenth customer has gone.
-- **Tricks.** A trick reaches only the pile where you stand, and one that's refused changes nothing. With a paw free, you can take any banana from that pile. R never makes a bunch fuller or a heap taller than she remembers. A dive always works, and you keep your limes.
+- **Tricks.** A trick reaches only the pile where you stand, and one that's refused changes nothing. With a paw free, you can take any banana from that pile. R never makes a side of a bunch fuller, or a heap taller, than she remembers it. A dive always works, and you keep your limes.
 - **Suppers.** The hauls of a week's finished days equal what the troop has eaten plus the larder. A day is counted once, at the look that ends it. The troop eats its supper or else all that there is, and the week is over just when a supper is short or five have been eaten.
-- **Each morning of a week** is the fresh day with the next number, with that weekday's limit and just yesterday's doubts. Two days on which she noticed the same things lead to the same morning, whatever was stolen.
-- **Resuming.** If an evening's save is accepted, opening it leaves the game exactly as N would have, whatever the options say. That the game accepts every save that it writes is only tested.
-- **The best week.** A week replaces the best just when it's finished, at the same pace, and has more full suppers, or as many and a larger haul. Carrying the best from week to week is only tested.
+- **Each morning of a week** is the fresh day with the next number, with that weekday's limit and just yesterday's doubts. As long as the week goes on, that morning depends on what she noticed, and not on what was stolen.
+- **Resuming.** If the game accepts the save of an unfinished week, it starts the next morning exactly as if you'd never quit, whichever week and pace you ask for. It's only tested that the game writes and reads the file correctly, and accepts every save of its own.
+- **The best week.** A finished week beats the best at its own pace just when it has more full suppers, or as many and a larger haul. It's only tested that the game compares every week as it ends, and carries the best from week to week.
 
 The proofs stop at the game's state, and assume that the random and JSON libraries do what they claim. They cover which differences are chosen to be red, but nothing that's drawn or worded.
 
@@ -79,7 +80,7 @@ The proofs stop at the game's state, and assume that the random and JSON librari
 - That her visits really follow the odds, and that each customer comes once.
 - That `--seed` chooses the day or the week, and that without it the day is random.
 - Saving: when it happens, which files are refused, that a failure, a crash or a power cut leaves the previous save whole, and that two games keep each other's best weeks.
-- Which of two equal differences is the giveaway.
+- Which of two equal differences gives you away.
 - The balance: a scripted monkey that covers up at two keys a second gets through the day, and one that only grabs doesn't. How hard a week is to win isn't tested.
 
 Indexes and arithmetic that aren't proved safe are checked at run time.
