@@ -26,3 +26,23 @@ Three sentences said more than their claims. The next commit corrects them.
 - "R never makes a bunch fuller than she remembers" holds only for each side. On `--seed 23`, press Enter Enter ↓ ← D ← W R. The outer top left bunch has six bananas, and she remembers five. That's what NOTES.md asks of R, so the sentence was at fault.
 - Resuming is proved only for an unfinished week, and only from the save's contents. After a finished week, N leads to the summary and week S+5, but opening the save starts the week that the options choose.
 - How two weeks are compared is proved. No claim says that the game compares a week when it ends.
+
+## 2027-01-07, a second review, of commit 2350c5b
+No bug was found.
+
+### What was tried
+All of it was with the built program, on a terminal, and where the first review hadn't looked.
+- **The screen against a separate model of the rules.** Scripts played 96 weeks, won 30, and quit and resumed 83 times. The counts, fruit, outlines, red, light, odds, sales, findings, evening pictures, suppers and saves all agreed with the model.
+- **The game from before the chef,** built from commit 49ee86f. It played the first day of 24 of those weeks, and its saves all load and resume. Eight days have the same stall and order of customers in both builds.
+- **The clock.** All ten customers at both paces kept time to 0.01 seconds, and a terminal of 1,000 by 300 cost 0.04. On a line of 9,600 baud, a raid of 6 seconds takes 20 to draw.
+- **Saving.** Two games that end a day together kept both best weeks. Killing the game around the moment of saving left the old save or the new one whole. Also tried: a write that's cut short, a folder that's made, moved or replaced during play, hard, dangling and looping links, and file modes.
+- **Keys and options.** Caps Lock, both encodings of the arrows, the keypad's Enter, pastes, control keys, typing ahead, repeating Enter and N, and keys while paused. Terminals with 16 colors, with none, and of 1 by 1. Two dozen odd command lines.
+
+### For the owner to decide
+None of these breaks a written rule. The first review's five are still open, and the numbers go on from there.
+
+6. **One theft can cost three doubts, where NOTES.md says two.** This adds to number 4. On `--seed 23`, press Enter Enter ↓ ← S S S Space, look, and then twice Enter ↓ ← ← S Space, look. "The inner top left pile has sunk" is a doubt at all three looks, though it was touched only before the first. The third look ends the day.
+7. **She can say that a pile has sunk when it has risen.** On `--seed 23`, press Enter Enter ↓ ← S S S Space, look, Enter ↓ ↓ E ↑ ← E ← S Space, look. The inner top left pile went from no layers to one between the looks, and she says again that it has sunk. She's comparing it with her guess, which the words don't say.
+8. **The screen says "It all looks right" while the monkey stands where she'd catch it.** On `--seed 23`, press Enter Enter ↓ ↓. The line is "It all looks right from the top left", and the monkey isn't red, though README.md says that what she would notice is. Until the last 2 seconds, only the light warns of it.
+9. **With 16 colors, the light and the shadow are the same black.** Run with `TERM=xterm`, `screen` or `linux`. Hidden piles still say "out of sight", but nothing shows that the scales and the crate are in her view. README.md says only that the game looks best in 256 colors.
+10. **A, S and D fetch a lime at the crate, as E does.** On `--seed 23`, press Enter Enter ↓ ↓ A. A stray key fills a paw, and diving doesn't free it. It looks deliberate, but neither README.md, NOTES.md nor the screen mentions it.
