@@ -697,10 +697,11 @@ test "the summary shows the best week so far, which may be its own" {
   }
 }
 
+fn saved_in(file: Path) -> save.Save { save.load(file) else panic("nothing was saved") }
+
 // A player who runs the game again, and asks for another week at another pace.
 fn resuming(file: Path) -> Player {
-  saved = save.load(file) else panic("nothing was saved")
-  past_title(App.of_save(saved, Week.new(7, :relaxed)), file)
+  past_title(App.of_save(saved_in(file), Week.new(7, :relaxed)), file)
 }
 
 test "a week resumes on the morning after its last finished day" {
@@ -750,4 +751,46 @@ test "a save that fails is on the screen, play goes on, and the next save catche
   expect not player.screen().contains("saved")
   app = resuming("saves/week.sav").app
   expect app.seed == 29 and app.records.best(:brisk)?.total_haul() == 18
+}
+
+const another_games_week = "The week wasn't saved: the file has another game's week."
+
+test "a second game leaves the first one's unfinished week in the file, and adds its own best" {
+  var first = playing(Week.new(23, :brisk), "week.sav")
+  var second = playing(Week.new(5, :relaxed), "week.sav")
+  first.bring_home(18)
+  second.press("\r{down}")
+  second.finish_raid()
+
+  var third = resuming("week.sav")
+  expect third.sign() == "Tuesday, week 23 · Larder 3 · 17 more needed tonight"
+  expect third.app.records.best(:relaxed)?.seed == 5
+  for key in ["\r", "n", "n"] {
+    expect second.screen().contains(another_games_week)
+    second.press(key)
+  }
+
+  expect second.sign().starts_with("Monday, week 10") and not second.screen().contains("saved")
+}
+
+fn saved_hauls(file: Path) -> List<Int> {
+  saved_in(file).week.days.map(entry => entry.outcome.haul)
+}
+
+test "of two games that resume one week, the first to save keeps the file until its week is over" {
+  var monday = playing(week_of([]), "week.sav")
+  monday.bring_home(18)
+  var first = resuming("week.sav"), second = resuming("week.sav")
+  first.bring_home(20)
+  second.bring_home(22)
+  expect second.screen().contains(another_games_week) and saved_hauls("week.sav") == [18, 20]
+
+  first.press("n")
+  first.bring_home(0)
+  expect not first.screen().contains("saved") and saved_hauls("week.sav") == [18, 20, 0]
+
+  second.press("n")
+  second.bring_home(21)
+  expect not second.screen().contains("saved") and saved_hauls("week.sav") == [18, 22, 21]
+  expect second.app.records.best(:brisk) == first.app.week
 }
