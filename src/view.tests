@@ -3,6 +3,7 @@ import system { FakeDisk, FakeLog }
 import ./monkey { Spot }
 import ./pace { Pace }
 import ./pile
+import ./records
 import ./robber { robbery, way_to, week_of }
 import ./week { Outcome, Week }
 
@@ -793,4 +794,65 @@ test "of two games that resume one week, the first to save keeps the file until 
   second.bring_home(21)
   expect not second.screen().contains("saved") and saved_hauls("week.sav") == [18, 22, 21]
   expect second.app.records.best(:brisk) == first.app.week
+}
+
+// One of the games that share a file, and the week that it loaded or last saved.
+type Sharer { player: Player, own: Week? }
+
+// Starts a game as main does.
+fn sharing(file: Path, fresh: Week) -> Sharer {
+  saved = save.load(file) else return Sharer { player: playing(fresh, file), own: none }
+  Sharer { player: past_title(App.of_save(saved, fresh), file), own: saved.week }
+}
+
+// Like `bring_home`, but it skips most of the clock's ticks.
+fn Player.hurry_home(edit self, haul: Int) {
+  @press("\r")
+  @stash(2 * haul)
+  @press(down)
+  @app.pass_time((@time_left() - 1ms) * 100 / @app.pace.percent)
+  @wait(tick)
+  @press("\r")
+}
+
+// A game finishes a day with a haul, or quits and is started again with other options.
+data Turn { game: Game, deed: Deed }
+type Game = Int where 0 <= it < 3
+type Deed = starve | eat | feast | restart(is_relaxed: Bool)
+
+test "however three games take turns at one file, each replaces only its own week or a finished one" (
+  turns: [Turn; 16],
+) {
+  file: Path = "week.sav"
+  var games = List.filled_by(3, at => sharing(file, week_of([], u32(23 + at / 2))))
+  var best = records.Records.new()
+  for turn in turns {
+    edit game = games[turn.game]
+    haul = match turn.deed {
+      :starve => turn.game
+      :eat => 20
+      :feast => 30
+      :restart(is_relaxed) => {
+        game = sharing(file, week_of([], 23, if is_relaxed { :relaxed } else { :brisk }))
+        continue
+      }
+    }
+
+    before = save.load(file)?.week
+    game.player.hurry_home(haul)
+    week = game.player.app.week else panic("it plays a week")
+    best.consider(week)
+
+    if before is some(theirs) and not theirs.is_over() and theirs != game.own {
+      expect saved_in(file) == save.Save { week: theirs, records: best }
+      expect game.player.screen().contains(another_games_week)
+    } else {
+      expect saved_in(file) == save.Save { week, records: best }
+      expect not game.player.screen().contains("saved")
+      game.own = week
+    }
+
+    expect game.player.app.records == best
+    game.player.press(if week.is_over() { "nn" } else { "n" })
+  }
 }
