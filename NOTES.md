@@ -18,6 +18,7 @@ The ticket for the chef leaves these open. They're decided here, and the owner m
 9. Only what she noticed follows her into tomorrow. A theft that she never saw changes nothing that she does.
 10. The chef buys two bananas at most, from one bunch, and each counts as sold.
 11. Every other customer gets just the usual sale, which is given below.
+12. Saving never erases another game's unfinished week, or anyone's best week.
 
 ## Other rules that a player would notice
 ### Any day
@@ -57,4 +58,6 @@ The ticket for the chef leaves these open. They're decided here, and the owner m
 - A file that's unreadable, or isn't a possible save, is left untouched, and the game exits with 1. A save is impossible if its suppers break the rules above, a haul is more than that day's stall could give, its doubts don't fit its catch, or a best week is unfinished, at the wrong pace or beaten by the saved one. Whether anyone is quick enough for its hauls isn't judged.
 - A stall is taken to give all but one of its bananas, even if the chef comes first. He used to buy only one, and saves from then still load.
 - If saving fails, the screen says so until the next morning, and play goes on. The previous save stays whole, and the next save that works catches up.
-- If two games share a file, it holds the week of whichever saved last, and the best weeks of both. If it stops being a possible save during play, it's left untouched and saving fails.
+- A game replaces an unfinished week in the file only if it's just the week, with just the days, that it loaded or last saved. Otherwise saving fails because the file has another game's week, even if both games played alike. The file and the game still get the best weeks of both. Any game may replace a finished week.
+- A save that fails partway may have reached the file, so the game counts that week as its own too.
+- If the file stops being a possible save during play, it's left untouched and saving fails.

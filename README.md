@@ -55,6 +55,8 @@ Yesterday's doubts draw her to their corners too, half as strongly as today's.
 
 `--save FILE` saves at the look that ends each day. An unfinished week resumes on its next morning, with its own number and pace. The file also keeps your best week at each pace. If it can't be read or isn't a possible save, the game leaves it alone and exits with 1.
 
+Two games can share a file, but it holds only one week. While that's another game's unfinished week, the screen says that yours wasn't saved, and you play on. The file gets the best weeks of both.
+
 ## What's proved
 A raid is the time that one customer keeps her back turned.
 - **Bananas.** Every banana is on the stall, sold, in hand or in the stash, and they always add up to what she set out in the morning. No lime is made or lost either.

@@ -30,6 +30,8 @@ pub type App {
   pub readonly is_asking: Bool = false,
   // Why the day that has just ended wasn't saved.
   pub readonly save_failure: Text? = none,
+  // The weeks that this game may replace in its file, which `save.store` keeps up to date.
+  pub own_weeks: List<Week> = [],
 }
   // The evening comes only once the day is over, and always has a page to show.
   claim if @screen is :evening(page) { @today.is_over() and page < @today.album.size }
@@ -92,11 +94,12 @@ pub fn App.of_week(take week: Week, take records: Records = Records.new()) -> Ap
 pub fn App.of_save(saved: Save, fresh: Week) -> App {
   require not fresh.is_over()
 
-  App.of_week(if saved.week.is_over() { fresh } else { saved.week }, saved.records)
+  week = if saved.week.is_over() { fresh } else { saved.week }
+  App { ..App.of_week(week, saved.records), own_weeks: [saved.week] }
 }
 
 // The file may have had better weeks from another game.
-pub fn App.note_saved(edit self, take records: Records) { @records = records }
+pub fn App.note_records(edit self, take records: Records) { @records = records }
 
 pub fn App.note_unsaved(edit self, reason: Str) { @save_failure = reason }
 
@@ -196,5 +199,5 @@ pub fn App.go_to_next(edit self) {
     }
   }
 
-  self = App { ..next, screen: :market }
+  self = App { ..next, screen: :market, own_weeks: @own_weeks }
 }

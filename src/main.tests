@@ -111,6 +111,11 @@ fn run_with(arguments: Str) -> u8 {
   main()
 }
 
+fn save_a_monday() {
+  var own = List<Week>()
+  _ = save.store("week.sav", save.Save { week: week_of([18]), records: Records.new() }, edit own)
+}
+
 test "--save needs --week" {
   expect run_with("--save week.sav") == 2 and Fs.files.is_empty()
 }
@@ -125,7 +130,7 @@ test "a day's last look is saved, and only with --save" {
 
 test "an unfinished week resumes with its own number and pace" {
   run_as_written()
-  _ = save.store("week.sav", week_of([18]), Records.new())
+  save_a_monday()
   Stdin.after(1s, "\x1b")
   expect run_with("--week --seed 7 --relaxed --save week.sav") == 0
   expect Stdout.out.contains("Week 23 resumes on Tuesday, with its own number and normal pace.")
@@ -151,7 +156,7 @@ test "after a finished week the options choose a new one, and the best is kept" 
 }
 
 test "a bad save is reported, and left as it was" {
-  _ = save.store("week.sav", week_of([18]), Records.new())
+  save_a_monday()
   whole = io.read_text("week.sav")
   contents = each("hello", "", whole[..whole.size / 2])
   io.save("week.sav", contents)
@@ -160,7 +165,7 @@ test "a bad save is reported, and left as it was" {
 }
 
 test "so is one that can't be read" {
-  _ = save.store("week.sav", week_of([18]), Records.new())
+  save_a_monday()
   Fs.denied = ["week.sav"]
   expect run_with("--week --save week.sav") == 1
   expect Log.lines.any(line => line.contains("can't load the save"))

@@ -1,4 +1,4 @@
-// The save file, which holds the week that was last played and the best weeks, as JSON.
+// The save file, which holds one week and the best weeks, as JSON.
 import io
 import json { Json }
 import ./day { Day }
@@ -29,17 +29,53 @@ pub fn load(file: Path) -> Save? {
   parse(contents)
 }
 
-// Another game may have saved since this one began, so the file's best weeks are weighed too.
-// Returns the best weeks that it now holds.
-pub fn store(file: Path, week: Week, records: Records) -> Records {
-  var kept = Records.new()
-  io.update(file, max_bytes, max_wait, contents => {
-    kept = if contents is some(saved) { parse(saved).records } else { Records.new() }
-    for best in best_weeks(records) { kept.consider(best) }
-    json.encode(Save { week, records: kept }).into_bytes()
-  })
+// What a save leaves in the file. If it's refused, the file keeps another game's week.
+pub data Stored { save: Save, is_refused: Bool }
 
-  kept
+// Another game may have saved since this one began. `own` has the week that this one loaded or last
+// saved, which is the only unfinished week that it may replace. A save that fails may still have
+// reached the file, so `own` has the weeks of those too, until one works.
+pub fn store(file: Path, ours: Save, edit own: List<Week>) -> Stored {
+  // Nothing is written unless `merge` has run.
+  var stored = Stored { save: ours, is_refused: true }
+  io.update(file, max_bytes, max_wait, contents => {
+    stored = merge(if contents is some(saved) { parse(saved) } else { none }, ours, own)
+    json.encode(stored.save).into_bytes()
+  }) catch e {
+    if not stored.is_refused { own.push(ours.week) }
+    fail e
+  }
+
+  if not stored.is_refused { own = [ours.week] }
+  stored
+}
+
+fn merge(in_file: Save?, ours: Save, own: [Week]) -> Stored {
+  // Another game's unfinished week stays as it is, and any other week makes way.
+  claim if in_file is some(theirs) and not theirs.week.is_over() and not own.has(theirs.week) {
+    result.is_refused and result.save.week == theirs.week
+  } else {
+    not result.is_refused and result.save.week == ours.week
+  }
+
+  // Either way, nobody's best week is lost, except to one that's at least as good.
+  claim holds_the_best_of(result.save.records, ours.records)
+  claim if in_file is some(theirs) { holds_the_best_of(result.save.records, theirs.records) }
+
+  theirs = in_file else return Stored { save: ours, is_refused: false }
+  var records = theirs.records
+  for best in best_weeks(ours.records) { records.consider(best) }
+  is_refused = not theirs.week.is_over() and not own.has(theirs.week)
+  Stored {
+    save: Save { week: if is_refused { theirs.week } else { ours.week }, records },
+    is_refused,
+  }
+}
+
+spec fn holds_the_best_of(kept: Records, earlier: Records) -> Bool {
+  every pace: Pace {
+    if earlier.best(pace) is some(week) { not kept.is_beaten_by(week) }
+  }
 }
 
 fn best_weeks(records: Records) -> List<Week> { Pace.all.filter_map(pace => records.best(pace)) }

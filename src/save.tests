@@ -13,12 +13,17 @@ fn save_of(week: Week) -> Save {
   Save { week, records }
 }
 
-fn store_week(week: Week) { _ = store("week.sav", week, save_of(week).records) }
+// Saves as a game that has loaded or last saved `loaded`. Returns false if it's refused.
+fn store_week(week: Week, loaded: [Week] = []) -> Bool {
+  var own = copy loaded
+  not store("week.sav", save_of(week), edit own).is_refused
+}
 
 test "what's stored is loaded, and no file is no save" {
   expect load("week.sav") is none
-  for week in [week_of([20]), week_of([20, 22, 25, 28, 30], 7, :relaxed)] {
-    store_week(week)
+  first = week_of([20])
+  for week in [first, week_of([20, 22, 25, 28, 30], 7, :relaxed)] {
+    expect store_week(week, [first])
     expect load("week.sav") == save_of(week)
   }
 }
@@ -125,10 +130,9 @@ test "a file that isn't a save is neither loaded nor replaced" {
 
 test "a save that fails or is interrupted leaves the previous one whole" {
   (before, after) = (week_of([20]), week_of([20, 3]))
-  store_week(before)
+  expect store_week(before)
   is_stored = simulate(() => sim.with_crashes(() => {
-    store_week(after) catch _ { return false }
-    true
+    store_week(after, [before]) catch _ { false }
   }))
 
   Disk.restart(Sim.below(9))
@@ -138,9 +142,9 @@ test "a save that fails or is interrupted leaves the previous one whole" {
 
 test "so does a power cut at any point of a save" {
   (before, after) = (week_of([20]), week_of([20, 3]))
-  store_week(before)
+  expect store_week(before)
   Disk.power_loss_after = each(0..12)
-  store_week(after) catch _ {}
+  _ = store_week(after, [before]) catch _ { false }
   Disk.restart(each(0..10))
   saved = load("week.sav")
   expect saved == save_of(before) or saved == save_of(after)
@@ -151,4 +155,46 @@ test "two games that save at once keep each other's best weeks" {
   _ = tasks.all(() => store_week(brisk), () => store_week(relaxed))
   saved = load("week.sav") else panic("nothing was saved")
   expect best_weeks(saved.records) == [brisk, relaxed]
+}
+
+test "of two games that save unfinished weeks at once, just one does, and the other is told" {
+  monday = week_of([20])
+  if each(false, true) { expect store_week(monday) }
+  (first, second) = (week_of([20, 21]), week_of([20, 22]))
+  (has_first, has_second) =
+    tasks.all(() => store_week(first, [monday]), () => store_week(second, [monday]))
+  expect has_first != has_second
+  expect load("week.sav") == save_of(if has_first { first } else { second })
+}
+
+test "a game replaces an unfinished week only if it has just the number, pace and days of its own" {
+  theirs = each(
+    week_of([20, 21], 24),
+    week_of([20, 21], 23, :relaxed),
+    week_of([20, 22]),
+    week_of([20]),
+    week_of([20, 21, 22]),
+  )
+  expect store_week(theirs)
+  expect not store_week(week_of([20, 21, 22]), [week_of([20, 21])])
+  expect load("week.sav") == save_of(theirs)
+}
+
+test "wherever a save fails, the game doesn't take the file for another's, and the next catches up" {
+  var own = List<Week>()
+  _ = store("week.sav", save_of(week_of([20])), edit own)
+  for week in [week_of([20, 21]), week_of([20, 21, 22])] {
+    call = each(0..=40)
+    Disk.failing_calls = [call]
+    is_refused = (store("week.sav", save_of(week), edit own).is_refused) catch _ { false }
+    expect not is_refused
+
+    // A save has fewer calls than this, so each of them has had its turn to fail.
+    if call == 40 { expect not Disk.failing_calls.is_empty() }
+  }
+
+  Disk.failing_calls = []
+  last = week_of([20, 21, 22, 40])
+  expect not store("week.sav", save_of(last), edit own).is_refused
+  expect load("week.sav") == save_of(last) and own == [last]
 }

@@ -99,14 +99,16 @@ fn play(edit app: App, save_file: Path?) {
 // It's a cleanup so that a signal doesn't cost the day that has just been played.
 fn save_week(edit app: App, file: Path) {
   week = app.week else panic("only a week is saved")
-  records = as_cleanup(() => save.store(file, week, app.records)) catch e {
+  ours = save.Save { week, records: app.records }
+  stored = as_cleanup(() => save.store(file, ours, edit app.own_weeks)) catch e {
     return app.note_unsaved(match e {
       io.Error(error) => "{error.reason}"
       save.Impossible(impossible) => "{impossible}"
     })
   }
 
-  app.note_saved(records)
+  app.note_records(stored.save.records)
+  if stored.is_refused { app.note_unsaved("the file has another game's week") }
 }
 
 fn browse(edit app: App) {
