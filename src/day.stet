@@ -1,6 +1,7 @@
 // One day at the market: a customer, a raid and a look, until closing time or the monkey is caught.
 part two_stalls
 
+import arrays
 import random { Rng }
 import ./customers { Customer }
 import ./layout { PileId }
@@ -64,6 +65,8 @@ pub type Day {
   // One for each look so far.
   pub readonly album: List<Snapshot> = [],
   rng: Rng,
+  // Each pile as it really was when she last saw it, or changed her mind about its height.
+  as_last_judged: ProofOnly<Piles>,
 }
   // The bananas that the stall accounts for are the ones that she set out in the morning.
   claim @stall.total == bananas_on(@morning)
@@ -114,6 +117,19 @@ pub type Day {
     }
   }
 
+  // She finds that a pile has sunk or grown only if it really has, since she last saw it or changed
+  // her mind about its height.
+  claim every method {
+    if (old @phase) is :distracted(_) and @phase is :watching(verdict) {
+      every id: PileId {
+        (then, now) = ((old @as_last_judged)[id].height(), @stall.piles[id].height())
+        if verdict.noticed.has(Feature { pile: id, aspect: :height }) {
+          if now < verdict.expected.piles[id].height { now < then } else { now > then }
+        }
+      }
+    }
+  }
+
   // She's just as wary all day.
   claim every method { @seller.wariness == old @seller.wariness }
 
@@ -156,7 +172,15 @@ pub fn Day.new(seed: Int, wariness: Wariness = Wariness {}) -> Day {
   rng.shuffle(edit queue)
   seller = Seller.new(piles, wariness)
   phase = Phase.watching(Verdict { expected: seller.memory })
-  Day { stall: Stall.new(piles), seller, phase, morning: piles, queue, rng }
+  Day {
+    stall: Stall.new(piles),
+    seller,
+    phase,
+    morning: piles,
+    queue,
+    rng,
+    as_last_judged: proof_only(piles),
+  }
 }
 
 pub fn Day.giveaway(self) -> Finding? {
@@ -302,6 +326,8 @@ fn Day.turn_round(edit self) {
 
   expected = @seller.memory
   noticed = @seller.look(@stall.piles)
+  @as_last_judged = proof_only(judged_at_look(@as_last_judged, @stall.piles, expected, @seller))
+
   giveaway: Finding? = if @monkey is some(spot) and spot.is_exposed(@stall.piles, @seller.corner) {
     :monkey(spot)
   } else if @seller.doubts.size >= @seller.wariness.patience {
@@ -347,6 +373,15 @@ spec fn is_honest_look(before: Seller, after: Seller, piles: Piles, verdict: Ver
         and after.memory.recall(feature)
           == remembered_after_look(piles, before.corner, feature, remembered)
     }
+}
+
+// A look judges a pile afresh if she sees it, or changes her mind about its height.
+spec fn judged_at_look(earlier: Piles, piles: Piles, expected: Memory, her: Seller) -> Piles {
+  arrays.filled_by(id => {
+    has_changed_her_mind = her.memory.piles[id].height != expected.piles[id].height
+    is_judged = sight.has_line_of_sight(piles, her.corner, id) or has_changed_her_mind
+    if is_judged { piles[id] } else { earlier[id] }
+  })
 }
 
 // If she sees the monkey, that's the giveaway. Otherwise her patience has to run out, and the

@@ -1,3 +1,5 @@
+import ./words
+
 fn morning() -> Stall { Stall.new([Pile.full(3); 8]) }
 
 fn standing_at(corner: Corner) -> Seller { Seller { corner, memory: Memory.of(morning().piles) } }
@@ -49,6 +51,31 @@ test "she notices a difference only once" (piles: Piles, corner: Corner) {
   var seller = standing_at(corner)
   _ = seller.look(piles)
   expect seller.look(piles) == []
+}
+
+// From one look to the next, a few piles change their height and she goes to any corner.
+data Visit { corner: Corner, heights: List<(PileId, Count)> }
+
+test "she says that a pile has sunk or grown only if it has, since she last saw it or changed her mind" (
+  visits: [Visit; 10],
+) {
+  var piles = morning().piles, seller = standing_at(:upper_left), then = [3; 8]
+  for visit in visits {
+    for (id, height) in visit.heights { piles[id] = Pile.full(height) }
+    seller.corner = visit.corner
+    expected = seller.memory
+    for feature in seller.look(piles) {
+      said = words.describe(feature, piles, expected)
+      now = piles[feature.pile].height()
+      expect said.ends_with("has sunk") == (now < then[feature.pile])
+      expect said.ends_with("has grown") == (now > then[feature.pile])
+    }
+
+    for id, pile in piles {
+      has_changed_her_mind = seller.memory.piles[id].height != expected.piles[id].height
+      if is_in_view(piles, visit.corner, id) or has_changed_her_mind { then[id] = pile.height() }
+    }
+  }
 }
 
 test "she sells from the nearest bunch, then the next, and remembers doing so" {
