@@ -19,6 +19,7 @@ The ticket for the chef leaves these open. They're decided here, and the owner m
 10. The chef buys two bananas at most, from one bunch, and each counts as sold.
 11. Every other customer gets just the usual sale, which is given below.
 12. Saving never erases another game's unfinished week, or anyone's best week.
+13. She says that a pile has sunk or grown only if it really has, since she last saw it or changed her mind about its height.
 
 ## Other rules that a player would notice
 ### Any day
@@ -29,7 +30,8 @@ The ticket for the chef leaves these open. They're decided here, and the owner m
 - The line under the customer's remark says how many were bought and from which pile, or that the chef bought nothing. It gives way to advice while the monkey is on the stall or anything is red.
 - She remembers each thing as she last saw it, from whichever corner. She built the display herself, so in the morning she knows all of it.
 - One noticed difference doesn't end the day. It's one doubt whatever its size, and doubts last all day. She then remembers the thing as it now is, so putting it right is a new difference.
-- One sunken pile can cost two doubts. When it sinks out of her sight, she takes it to be just one layer too low to see, and finding later that it's lower still is a second doubt. That shows in red beforehand.
+- Once she has noticed a pile sink out of her sight, she knows only that it's lower than what hid it, and guesses one layer lower. Learning that it's lower still, by seeing it or by not seeing it behind a lower pile, corrects her memory with no doubt and no red. Seeing it taller than her latest guess is a doubt. Once she has seen its true height, any change counts.
+- R and the evening's "She believes in" take her guess for the height that she remembers.
 - She notices a banana on a heap that she saw was all limes only at her elbow, since she compares limes only where she can count them.
 - If the last look finds several differences, the one that looks largest to her is the giveaway, and of equals the first in reading order. If she sees the monkey, that is.
 - After a look, ← and → step through the words for all that she noticed: the giveaway first, and the rest in reading order. They stop at each end, and move neither the pointer nor the red.

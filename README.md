@@ -29,7 +29,7 @@ You have four paws, and can go down again as often as the clock allows.
 
 ## What she sees
 Each customer draws her to one of the four corners, and she looks from there when the clock runs out.
-- She can't see the corner diagonally across from her, or a pile that's behind a taller one. She does notice a pile that has sunk out of sight.
+- She can't see the corner diagonally across from her, or a pile that's behind a taller one. She does notice a pile that has sunk out of sight, and guesses that it's one layer too low to see. Until she has seen it again, only finding it taller than her guess is another doubt about its height.
 - Of the other piles, she sees the height, and the side of the bunch that faces her.
 - She sees limes in the pile at her elbow, and in a pile that has no loose banana left to cover them.
 - She sees you at any pile that she can see, and always on the scales or the crate.
@@ -62,7 +62,8 @@ A raid is the time that one customer keeps her back turned.
 - **Bananas.** Every banana is on the stall, sold, in hand or in the stash, and they always add up to what she set out in the morning. No lime is made or lost either.
 - **Sales.** The chef gets just the sale that's described above: two bananas at most, from one bunch. Everyone else gets one, from the corner that she last looked from. It comes off the nearest bunch there that shows her a banana, and if neither does, she sells none. Each banana counts as sold, and nothing else on the stall changes.
 - **What she notices.** Every raid ends with a look, in which she notices exactly the differences from her memory that are visible by the rules above. Each is one doubt.
-- **What she remembers.** She starts the day knowing the whole stall. After that she learns only what a look shows her, and the count on her side of a bunch that she sells from. If a pile has sunk out of sight, she guesses that it's one layer too low to see, so finding later that it's lower still is another doubt. Her own sale never creates a difference.
+- **What she remembers.** She starts the day knowing the whole stall. After that she learns only what a look shows her, and the count on her side of a bunch that she sells from. If a pile has sunk out of sight, she guesses that it's one layer too low to see, and learning later that it's lower still only corrects her memory. Her own sale never creates a difference.
+- **Sunk or grown.** She finds a pile lower or taller than she expected, and doubts it, only if it really has sunk or grown since she last saw it or changed her mind about its height. The words that she puts it in are only tested.
 - **What she can't see makes no difference.** If two stalls look the same from her corner, she notices the same things, catches you for the same reason if at all, and is left with the same memory and doubts. She also makes the same sale, and goes on to the same corner.
 - **Being caught.** A look catches you just when she can see you or it brings her doubts to that day's limit. If she can see you, that's what gives you away. Otherwise it's the visible difference that looked largest to her. You lose the bananas that you hold and half of your stash, rounded down, and if you aren't caught you lose nothing.
 - **Her next corner.** Every raid begins with a fresh lottery for her corner. Each corner has one ticket, two more for each of today's doubts about it, and one more for each of yesterday's.

@@ -8,7 +8,7 @@ import ./layout { PileId }
 import ./monkey { Direction, Spot, Trick, is_in_sight, is_restoring, scales }
 import ./pile { Count, Pile, Piles, bananas_on }
 import ./seller { Memory, Sale, Seller, Wariness, draw_lot, is_right_sale }
-import ./sight { Feature, look_alike, remembered_after_look, true_count, visibly_differs }
+import ./sight { Belief, Feature, look_alike, remembered_after_look, true_count, visibly_differs }
 import ./stall { Stall }
 
 // The heights of a shelf's piles. Every pile can be seen from at least one end.
@@ -77,7 +77,7 @@ pub type Day {
     match giveaway {
       :monkey(spot) => @monkey == spot and is_in_sight(spot, @stall.piles, @seller.corner)
       :difference(feature) =>
-        visibly_differs(@stall.piles, @seller.corner, feature, verdict.expected.recall(feature))
+        visibly_differs(@stall.piles, @seller.corner, feature, verdict.expected.belief(feature))
     }
   }
 
@@ -117,8 +117,15 @@ pub type Day {
     }
   }
 
-  // She finds that a pile has sunk or grown only if it really has, since she last saw it or changed
-  // her mind about its height.
+  // She knew each pile's height when she last judged it, or else guessed no lower than it was.
+  claim every id: PileId {
+    remembered = @seller.memory.belief(Feature { pile: id, aspect: :height })
+    then = @as_last_judged[id].height()
+    if remembered.is_guess { then <= remembered.count } else { then == remembered.count }
+  }
+
+  // So she finds that a pile has sunk or grown only if it really has, since she last saw it or
+  // changed her mind about its height.
   claim every method {
     if (old @phase) is :distracted(_) and @phase is :watching(verdict) {
       every id: PileId {
@@ -156,7 +163,7 @@ pub fn Day.new(seed: Int, wariness: Wariness = Wariness {}) -> Day {
   // She starts with no doubts, and with all her bananas on the stall just as she remembers them.
   claim result.stall.piles == result.morning and result.seller.doubts.is_empty()
   claim every feature: Feature {
-    result.seller.memory.recall(feature) == true_count(result.morning, feature)
+    result.seller.memory.belief(feature) == Belief { count: true_count(result.morning, feature) }
   }
 
   var rng = random.new(seed)
@@ -365,12 +372,12 @@ spec fn is_honest_look(before: Seller, after: Seller, piles: Piles, verdict: Ver
   verdict.expected == before.memory
     and after.doubts == before.doubts + verdict.noticed
     and verdict.noticed == sight.all_features.filter(
-      feature => visibly_differs(piles, before.corner, feature, before.memory.recall(feature))
+      feature => visibly_differs(piles, before.corner, feature, before.memory.belief(feature))
     )
     and every feature: Feature {
-      remembered = before.memory.recall(feature)
+      remembered = before.memory.belief(feature)
       verdict.noticed.has(feature) == visibly_differs(piles, before.corner, feature, remembered)
-        and after.memory.recall(feature)
+        and after.memory.belief(feature)
           == remembered_after_look(piles, before.corner, feature, remembered)
     }
 }

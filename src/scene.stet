@@ -62,7 +62,7 @@ fn marked(today: Day) -> List<Feature> {
 
   claim if today.phase is :distracted(_) {
     every feature: Feature {
-      remembered = today.seller.memory.recall(feature)
+      remembered = today.seller.memory.belief(feature)
       result.has(feature)
         == visibly_differs(today.stall.piles, today.seller.corner, feature, remembered)
     }
@@ -164,9 +164,9 @@ fn draw_pile(edit frame: Frame, today: Day, id: PileId, marks: [Feature]) {
 // A pile can be unmarked and yet have been noticed, since a giveaway is the only thing marked.
 fn has_sunk_unnoticed(today: Day, id: PileId) -> Bool {
   piles = today.stall.piles
-  remembered = expectation(today).piles[id].height
   height = Feature { pile: id, aspect: :height }
-  piles[id].height() < remembered
+  remembered = expectation(today).belief(height)
+  piles[id].height() < remembered.count
     and not shows_change(piles, today.seller.corner, height, remembered)
 }
 

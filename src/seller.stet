@@ -3,12 +3,19 @@ import random { Rng }
 import ./customers { Customer }
 import ./layout { Corner, PileId, corner_of, pile_at, pile_count, piles_per_shelf }
 import ./pile { Count, Pile, Piles }
-import ./sight { Feature, all_features, is_in_view, is_visible, shows_change, sighting }
+import ./sight { Belief, Feature, all_features, is_in_view, is_visible, shows_change, sighting }
 import ./sight { has_line_of_sight, remembered_after_look, true_count, visibly_differs }
 import ./stall { Stall }
 
-// How she remembers one pile. Each number is as she last saw it, from wherever she then stood.
-pub data Impression { height: Count, left: Count, right: Count, limes: Count }
+// How she remembers one pile. Each number is as she last saw it, from wherever she then stood,
+// unless she has had to guess the height.
+pub data Impression {
+  height: Count,
+  left: Count,
+  right: Count,
+  limes: Count,
+  is_height_a_guess: Bool = false,
+}
 
 fn impression_of(pile: Pile) -> Impression {
   Impression { height: pile.height(), left: pile.left, right: pile.right, limes: pile.limes }
@@ -17,7 +24,9 @@ fn impression_of(pile: Pile) -> Impression {
 pub type Memory { pub readonly piles: [Impression; pile_count] }
 
 pub fn Memory.of(piles: Piles) -> Memory {
-  claim every feature: Feature { result.recall(feature) == true_count(piles, feature) }
+  claim every feature: Feature {
+    result.belief(feature) == Belief { count: true_count(piles, feature) }
+  }
 
   var impressions = [impression_of(piles[0]); pile_count]
   for id in 1..pile_count { impressions[id] = impression_of(piles[id]) }
@@ -35,30 +44,40 @@ pub fn Memory.recall(self, feature: Feature) -> Count {
   }
 }
 
+pub fn Memory.belief(self, feature: Feature) -> Belief {
+  is_guess = feature.aspect is :height and @piles[feature.pile].is_height_a_guess
+  Belief { count: @recall(feature), is_guess }
+}
+
 fn Memory.note(edit self, feature: Feature, count: Count) {
   edit impression = @piles[feature.pile]
   match feature.aspect {
-    :height => impression.height = count
+    :height => (impression.height, impression.is_height_a_guess) = (count, false)
     :bunch(:left) => impression.left = count
     :bunch(:right) => impression.right = count
     :limes => impression.limes = count
   }
 }
 
-// Takes in what she sees of a feature. She supposes that a pile which has sunk out of sight is only
+// Takes in what she sees of a feature. She guesses that a pile which has sunk out of sight is only
 // just out of sight.
 fn Memory.revise(edit self, piles: Piles, corner: Corner, feature: Feature) {
-  claim @recall(feature)
-    == remembered_after_look(piles, corner, feature, (old self).recall(feature))
+  claim @belief(feature)
+    == remembered_after_look(piles, corner, feature, (old self).belief(feature))
 
   claim every other: Feature {
-    other == feature or @recall(other) == (old self).recall(other)
+    other == feature or @belief(other) == (old self).belief(other)
   }
 
   match sighting(piles, corner, feature) {
     :unseen => {}
     :exactly(count) => @note(feature, count)
-    :lower_than(limit) => @note(feature, min(@recall(feature), limit - 1))
+    :lower_than(limit) => {
+      edit impression = @piles[feature.pile]
+      if impression.height >= limit {
+        (impression.height, impression.is_height_a_guess) = (limit - 1, true)
+      }
+    }
   }
 }
 
@@ -93,23 +112,23 @@ pub fn Seller.new(piles: Piles, wariness: Wariness = Wariness {}) -> Seller {
 // What she would notice if she turned round now.
 pub fn Seller.differences(self, piles: Piles) -> List<Feature> {
   claim every feature: Feature {
-    result.has(feature) == visibly_differs(piles, @corner, feature, @memory.recall(feature))
+    result.has(feature) == visibly_differs(piles, @corner, feature, @memory.belief(feature))
   }
 
   // The order is fixed, so it can't depend on anything that she doesn't see.
   claim result == all_features.filter(
-    feature => visibly_differs(piles, @corner, feature, @memory.recall(feature))
+    feature => visibly_differs(piles, @corner, feature, @memory.belief(feature))
   )
 
   prove every feature: Feature { all_features.has(feature) }
-  all_features.filter(feature => shows_change(piles, @corner, feature, @memory.recall(feature)))
+  all_features.filter(feature => shows_change(piles, @corner, feature, @memory.belief(feature)))
 }
 
 // She compares the stall with her memory, and then remembers it as it looks now. Returns what she
 // noticed.
 pub fn Seller.look(edit self, piles: Piles) -> List<Feature> {
   claim every feature: Feature {
-    result.has(feature) == visibly_differs(piles, @corner, feature, (old @memory).recall(feature))
+    result.has(feature) == visibly_differs(piles, @corner, feature, (old @memory).belief(feature))
   }
 
   claim result == (old self).differences(piles)
@@ -118,27 +137,30 @@ pub fn Seller.look(edit self, piles: Piles) -> List<Feature> {
   // She never accuses the monkey over something that's as she remembers it.
   claim every feature in result { true_count(piles, feature) != (old @memory).recall(feature) }
 
-  // She learns what's visible, and her memory of anything that she didn't notice stays as it was.
+  // She learns what's visible. Of what she didn't notice, only a guess can change, and only
+  // downward.
   claim every feature: Feature {
     if is_visible(piles, @corner, feature) { @memory.recall(feature) == true_count(piles, feature) }
   }
 
   claim every feature: Feature {
-    result.has(feature) or @memory.recall(feature) == (old @memory).recall(feature)
+    (before, after) = ((old @memory).belief(feature), @memory.belief(feature))
+    result.has(feature) or after == before or (before.is_guess and after.count <= before.count)
   }
 
   // Of a pile that has sunk out of sight, she learns only that much.
   claim every feature: Feature {
-    @memory.recall(feature)
-      == remembered_after_look(piles, @corner, feature, (old @memory).recall(feature))
+    @memory.belief(feature)
+      == remembered_after_look(piles, @corner, feature, (old @memory).belief(feature))
   }
 
   noticed = @differences(piles)
-  for at, feature in noticed {
+  prove every feature: Feature { all_features.has(feature) }
+  for at, feature in all_features {
     invariant every other: Feature {
-      before = (old @memory).recall(other)
-      @memory.recall(other)
-        == if noticed[..at].has(other) {
+      before = (old @memory).belief(other)
+      @memory.belief(other)
+        == if all_features[..at].has(other) {
           remembered_after_look(piles, @corner, other, before)
         } else {
           before
@@ -225,7 +247,7 @@ pub fn Seller.sell(edit self, customer: Customer, edit stall: Stall) -> Sale? {
         and @memory.recall(feature) == true_count(stall.piles, feature)
     } else {
       true_count(stall.piles, feature) == true_count(old stall.piles, feature)
-        and @memory.recall(feature) == (old @memory).recall(feature)
+        and @memory.belief(feature) == (old @memory).belief(feature)
     }
   }
 

@@ -31,14 +31,30 @@ test "she takes a pile that has sunk out of sight to be one layer too low to see
   expect seller.memory.piles[1].height == 2
 }
 
-test "a pile that sank further than she guessed is a second doubt, from the other end" {
+test "seeing how far a pile sank only corrects her guess, and after that any change counts" {
   var stall = morning(), seller = standing_at(:upper_left)
-  (scoops, doubts) = each((1, 1), (2, 2), (3, 2))
+  scoops = each(1, 2, 3)
   for _ in 0..scoops { stall.steal(3, :heap) }
   _ = seller.look(stall.piles)
   seller.corner = :upper_right
   _ = seller.look(stall.piles)
-  expect seller.doubts.size == doubts
+  expect seller.doubts.size == 1 and seller.memory.piles[3].height == 3 - scoops
+
+  var piles = copy stall.piles
+  piles[3].loose = each(0..=3)
+  expect seller.differences(piles).is_empty() == (piles == stall.piles)
+}
+
+test "a guess that she has had to lower is the one that a taller pile is held against" {
+  var piles = morning().piles, seller = standing_at(:upper_left)
+  piles[3].loose = 0
+  _ = seller.look(piles)
+  for id in 0..3 { piles[id].loose = 2 }
+  expect seller.look(piles).all(feature => feature.pile != 3)
+
+  seller.corner = :upper_right
+  piles[3].loose = each(0..=3)
+  expect seller.look(piles).any(feature => feature.pile == 3) == (piles[3].loose > 1)
 }
 
 test "a banana on top of a heap that she saw was all limes is noticed only at her elbow" {

@@ -18,6 +18,10 @@ pub const all_features: List<Feature> = List.filled_by(pile_count * aspects.size
 // it's lower than that.
 pub type Sighting = unseen | exactly(Count) | lower_than(Count)
 
+// What she takes a feature to be. She guesses only at the height of a pile that she has noticed
+// sink out of sight, and then all that she knows is that it's no taller.
+pub data Belief { count: Count, is_guess: Bool = false }
+
 pub fn actual(piles: Piles, feature: Feature) -> Count {
   claim result == true_count(piles, feature)
 
@@ -55,7 +59,7 @@ pub fn pile_at_elbow(corner: Corner) -> PileId { pile_at(corner.shelf, corner.si
 pub fn sighting(piles: Piles, corner: Corner, feature: Feature) -> Sighting {
   // She can count just what's visible, and what she makes out is true.
   claim (result is :exactly(_)) == is_visible(piles, corner, feature)
-  claim not result.contradicts(actual(piles, feature))
+  claim not result.contradicts(Belief { count: actual(piles, feature) })
   claim if result is :lower_than(limit) { limit == tallest_in_front(piles, corner, feature.pile) }
 
   id = feature.pile
@@ -77,16 +81,17 @@ pub fn sighting(piles: Piles, corner: Corner, feature: Feature) -> Sighting {
   if is_showing { :exactly(actual(piles, feature)) } else { :unseen }
 }
 
-fn Sighting.contradicts(self, remembered: Count) -> Bool {
+fn Sighting.contradicts(self, remembered: Belief) -> Bool {
   match self {
     :unseen => false
-    :exactly(count) => remembered != count
-    :lower_than(limit) => remembered >= limit
+    :exactly(count) if remembered.is_guess => count > remembered.count
+    :exactly(count) => count != remembered.count
+    :lower_than(limit) => not remembered.is_guess and remembered.count >= limit
   }
 }
 
 // Whether a look from this corner shows that a feature isn't as she remembers it.
-pub fn shows_change(piles: Piles, corner: Corner, feature: Feature, remembered: Count) -> Bool {
+pub fn shows_change(piles: Piles, corner: Corner, feature: Feature, remembered: Belief) -> Bool {
   claim result == visibly_differs(piles, corner, feature, remembered)
 
   sighting(piles, corner, feature).contradicts(remembered)
@@ -150,31 +155,41 @@ pub spec fn is_visible(piles: Piles, corner: Corner, feature: Feature) -> Bool {
 }
 
 // Whether she can see that a feature isn't as she remembers it. Either she can count it, or it's
-// the height of a pile that has sunk behind one which it used to show above.
+// the height of a pile that has sunk behind one which it used to show above. A guess is
+// contradicted only by seeing the pile taller.
 pub spec fn visibly_differs(
   piles: Piles,
   corner: Corner,
   feature: Feature,
-  remembered: Int,
+  remembered: Belief,
 ) -> Bool {
+  if remembered.is_guess {
+    return is_visible(piles, corner, feature) and true_count(piles, feature) > remembered.count
+  }
+
+  if is_visible(piles, corner, feature) { return true_count(piles, feature) != remembered.count }
+  would_show(piles, corner, feature, remembered.count)
+}
+
+// Whether this is a pile's height, and she would see the pile if it were that tall.
+spec fn would_show(piles: Piles, corner: Corner, feature: Feature, height: Int) -> Bool {
   id = feature.pile
-  if is_visible(piles, corner, feature) { return true_count(piles, feature) != remembered }
   feature.aspect is :height and not is_in_blind_corner(corner, id) and every front in 0..8 {
-    if is_in_front(corner, front, id) { layers(piles[front]) <= remembered }
+    if is_in_front(corner, front, id) { layers(piles[front]) <= height }
   }
 }
 
-// How she remembers a feature once she has looked. She takes a pile that has sunk out of sight to
-// be one layer too low to see, whatever its real height.
+// How she remembers a feature once she has looked. If she expected to see a pile and can't, she
+// guesses that it's one layer too low to see, whatever its real height.
 pub spec fn remembered_after_look(
   piles: Piles,
   corner: Corner,
   feature: Feature,
-  remembered: Int,
-) -> Int {
-  if not visibly_differs(piles, corner, feature, remembered) { return remembered }
-  if is_visible(piles, corner, feature) { return true_count(piles, feature) }
-  tallest_in_front(piles, corner, feature.pile) - 1
+  remembered: Belief,
+) -> Belief {
+  if is_visible(piles, corner, feature) { return Belief { count: true_count(piles, feature) } }
+  if not would_show(piles, corner, feature, remembered.count) { return remembered }
+  Belief { count: tallest_in_front(piles, corner, feature.pile) - 1, is_guess: true }
 }
 
 // Whether two stalls look the same from a corner: she can count the same things on both, and the
@@ -210,7 +225,13 @@ proof fn alike_in_front(a: Piles, b: Piles, corner: Corner, id: PileId) {
   }
 }
 
-pub proof fn alike_to_her(a: Piles, b: Piles, corner: Corner, feature: Feature, remembered: Int) {
+pub proof fn alike_to_her(
+  a: Piles,
+  b: Piles,
+  corner: Corner,
+  feature: Feature,
+  remembered: Belief,
+) {
   require look_alike(a, b, corner)
 
   claim visibly_differs(a, corner, feature, remembered)

@@ -21,10 +21,10 @@ pub fn alike_stalls_get_the_same_verdict(edit a: Day, edit b: Day, time: Duratio
   spec (her, piles_a, piles_b) = (a.seller, a.stall.piles, b.stall.piles)
   proof alike_differences(her, piles_a, piles_b)
   prove every feature: Feature {
-    remembered_after_look(piles_a, her.corner, feature, her.memory.recall(feature))
-      == remembered_after_look(piles_b, her.corner, feature, her.memory.recall(feature))
+    remembered_after_look(piles_a, her.corner, feature, her.memory.belief(feature))
+      == remembered_after_look(piles_b, her.corner, feature, her.memory.belief(feature))
   } by {
-    sight.alike_to_her(piles_a, piles_b, her.corner, feature, her.memory.recall(feature))
+    sight.alike_to_her(piles_a, piles_b, her.corner, feature, her.memory.belief(feature))
   }
 
   prove every id: PileId {
@@ -68,33 +68,33 @@ proof fn alike_differences(her: Seller, a: Piles, b: Piles) {
   claim her.differences(a) == her.differences(b)
 
   prove every feature: Feature {
-    remembered = her.memory.recall(feature)
+    remembered = her.memory.belief(feature)
     visibly_differs(a, her.corner, feature, remembered)
       == visibly_differs(b, her.corner, feature, remembered)
   } by {
-    sight.alike_to_her(a, b, her.corner, feature, her.memory.recall(feature))
+    sight.alike_to_her(a, b, her.corner, feature, her.memory.belief(feature))
   }
 
   filter_same(
     sight.all_features,
-    feature => visibly_differs(a, her.corner, feature, her.memory.recall(feature)),
-    feature => visibly_differs(b, her.corner, feature, her.memory.recall(feature)),
+    feature => visibly_differs(a, her.corner, feature, her.memory.belief(feature)),
+    feature => visibly_differs(b, her.corner, feature, her.memory.belief(feature)),
   )
 }
 
-// A memory holds nothing but what can be recalled from it.
+// A memory holds nothing but her beliefs.
 proof fn same_memory(a: Memory, b: Memory) {
-  require every feature: Feature { a.recall(feature) == b.recall(feature) }
+  require every feature: Feature { a.belief(feature) == b.belief(feature) }
 
   claim a == b
 
   prove every pile: PileId { a.piles[pile] == b.piles[pile] } by {
-    prove a.recall(Feature { pile, aspect: :height }) == b.recall(Feature { pile, aspect: :height })
-    prove a.recall(Feature { pile, aspect: :limes }) == b.recall(Feature { pile, aspect: :limes })
-    prove a.recall(Feature { pile, aspect: :bunch(:left) })
-      == b.recall(Feature { pile, aspect: :bunch(:left) })
-    prove a.recall(Feature { pile, aspect: :bunch(:right) })
-      == b.recall(Feature { pile, aspect: :bunch(:right) })
+    prove a.belief(Feature { pile, aspect: :height }) == b.belief(Feature { pile, aspect: :height })
+    prove a.belief(Feature { pile, aspect: :limes }) == b.belief(Feature { pile, aspect: :limes })
+    prove a.belief(Feature { pile, aspect: :bunch(:left) })
+      == b.belief(Feature { pile, aspect: :bunch(:left) })
+    prove a.belief(Feature { pile, aspect: :bunch(:right) })
+      == b.belief(Feature { pile, aspect: :bunch(:right) })
   }
 }
 
