@@ -130,6 +130,9 @@ fn Player.marks(edit self) -> List<Text> {
     .filter(text => not text.is_empty())
 }
 
+// The line under the customer's remark.
+fn Player.advice(edit self) -> Text { @screen().lines()[21].trim() }
+
 // The column in the middle of the pointer at the giveaway, and its row.
 fn pointer(screen: Str) -> (Int, Int)? {
   for row, text in screen.lines() {
@@ -149,6 +152,18 @@ test "what she would notice is red until it's hidden" {
   player.finish_raid()
   expect player.screen().contains("Nothing missing here.")
   expect player.screen().contains("Stash 1  In hand 0  Stall 68  Sold 1")
+}
+
+test "where she'd see the monkey, the line says so, and not that it all looks right" {
+  var player = raiding()
+  for _ in ["the scales", "the crate"] {
+    player.press(down)
+    expect player.advice() == "The fruit looks right, but she'd see you from the top left."
+    expect player.marks() == []
+  }
+
+  player.press(right)
+  expect player.advice() == "It all looks right from the top left."
 }
 
 test "a lime isn't counted as a banana in hand" {
