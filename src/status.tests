@@ -49,13 +49,20 @@ test "each difference that she noticed has its words once, after a monkey that s
   }
 }
 
-test "the advice says that it looks right only when it does" {
+test "the advice tells what a look at that moment would bring" {
   for today in states_of_day(each(0..days)) {
     if today.phase is :watching(_) { continue }
-    would_notice = not today.seller.differences(today.stall.piles).is_empty()
+    var later = copy today
+    later.pass_time(1m)
+    would_doubt = later.seller.doubts != today.seller.doubts
+    would_catch = later.giveaway() is not none
+
     screen = drawn(today)
-    expect screen.contains("She'll notice") == would_notice
-    expect screen.contains("It all looks right") == (not would_notice and today.monkey is not none)
+    expect screen.contains("all looks right")
+      == (not would_doubt and not would_catch and today.monkey is not none)
+    expect screen.contains("The fruit looks right, but she'd see you")
+      == (not would_doubt and would_catch)
+    expect screen.contains("She'll notice") == would_doubt
   }
 }
 
