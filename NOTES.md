@@ -20,6 +20,7 @@ The ticket for the chef leaves these open. They're decided here, and the owner m
 11. Every other customer gets just the usual sale, which is given below.
 12. Saving never erases another game's unfinished week, or anyone's best week.
 13. She says that a pile has sunk or grown only if it really has, since she last saw it or changed her mind about its height.
+14. The screen never says that it all looks right when a look at that moment would bring a doubt or catch me.
 
 ## Other rules that a player would notice
 ### Any day
@@ -28,6 +29,7 @@ The ticket for the chef leaves these open. They're decided here, and the owner m
 - The usual sale: as any customer but the chef arrives, she sells one banana from the corner that she last looked from: off the side that faces her, of the nearest bunch in view that has one there. If neither has, she sells none.
 - As the chef arrives, she picks among the bunches in view that have a banana on her side, on the shelf that she last looked from. She takes the fullest, by the side that she sees plus the far side as she remembers it, and of equals the nearest. The heap doesn't count. He buys two off her side, or one if that's all there is, or nothing if she has no such bunch.
 - The line under the customer's remark says how many were bought and from which pile, or that the chef bought nothing. It gives way to advice while the monkey is on the stall or anything is red.
+- While the monkey is on the stall, that line warns about the red. If there's none, it says that the fruit looks right but she'd see the monkey, or else that it all looks right. The reason for a refused key takes its place, and the warning for the last 2 seconds takes the place of both.
 - She remembers each thing as she last saw it, from whichever corner. She built the display herself, so in the morning she knows all of it.
 - One noticed difference doesn't end the day. It's one doubt whatever its size, and doubts last all day. She then remembers the thing as it now is, so putting it right is a new difference.
 - Once she has noticed a pile sink out of her sight, she knows only that it's lower than what hid it, and guesses one layer lower. Learning that it's lower still, by seeing it or by not seeing it behind a lower pile, corrects her memory with no doubt and no red. Seeing it taller than her latest guess is a doubt. Once she has seen its true height, any change counts.

@@ -34,7 +34,9 @@ Each customer draws her to one of the four corners, and she looks from there whe
 - She sees limes in the pile at her elbow, and in a pile that has no loose banana left to cover them.
 - She sees you at any pile that she can see, and always on the scales or the crate.
 
-The places that she can see are lit, and the rest are in shadow. What she would notice is red, and a banana that she remembers on a bunch but that is gone is an outline. Each difference that she notices is a doubt, and makes her likelier to go to its corner. The odds are beside each corner. At the fifth doubt (or sooner, late in a week), or if she sees you, the game marks what gave you away, and she takes back the bananas that you hold and half of your stash.
+The places that she can see are lit, and the rest are in shadow. Fruit that she would notice is red, and a banana that she remembers on a bunch but that is gone is an outline. You don't turn red during a raid, even where she'd see you. When nothing is red, the line under the customer's remark says whether she would.
+
+Each difference that she notices is a doubt, and makes her likelier to go to its corner. The odds are beside each corner. At the fifth doubt (or sooner, late in a week), or if she sees you, the game marks what gave you away, and she takes back the bananas that you hold and half of your stash.
 
 ## The chef
 As a customer arrives, she sells one banana from the corner that she last looked from. But the chef wants her best bunch, so get to it before he does. She picks the fullest one that she can find on the shelf that she last looked from, and sells him two off the side that faces her.

@@ -51,8 +51,8 @@ pub fn draw(edit frame: Frame, today: Day) {
   if today.giveaway() is some(giveaway) { point_at(edit frame, giveaway) }
 }
 
-// What's drawn on red: what she would notice if she turned round now, or what she did notice, or
-// the one difference that gave the monkey away.
+// The fruit that's drawn on red: what she would notice if she turned round now, or what she did
+// notice, or the one difference that gave the monkey away.
 fn marked(today: Day) -> List<Feature> {
   claim if today.giveaway() is some(:difference(feature)) { result == [feature] }
   claim if today.giveaway() is some(:monkey(_)) { result.is_empty() }

@@ -99,8 +99,13 @@ fn draw_raid(edit frame: Frame, today: Day, raid: Raid, refusal: Refusal?) {
 fn advice(today: Day, raid: Raid) -> Text {
   if not today.seller.differences(today.stall.piles).is_empty() {
     "She'll notice what's in red. Turn it, prop it or put something back."
-  } else if today.monkey is not none {
-    "It all looks right from the {today.seller.corner.title}."
+  } else if today.monkey is some(spot) {
+    corner = today.seller.corner
+    if spot.is_exposed(today.stall.piles, corner) {
+      "The fruit looks right, but she'd see you from the {corner.title}."
+    } else {
+      "It all looks right from the {corner.title}."
+    }
   } else if raid.customer is :chef {
     "The chef bought {words.purchase(raid.sale)}. ↓ drops onto the stall."
   } else if raid.sale is some(sale) {

@@ -16,7 +16,7 @@ const introduction = [
 
 const rules = [
   "She looks from one corner. She can't see the corner across from her, or behind",
-  "a taller pile. Whatever she would notice from there is shown in red.",
+  "a taller pile. Fruit that she would notice is red, but you don't turn red.",
   "Each difference that she notices is a doubt, and draws her to that corner.",
 ]
 

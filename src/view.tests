@@ -147,7 +147,7 @@ test "what she would notice is red until it's hidden" {
   player.press("{down}{left}a")
   expect player.marks() == [" ╭▗▛▗▛", " ╰▝▙▝▙", " gap! "]
   player.press("w")
-  expect player.marks() == [] and player.screen().contains("It all looks right from the top left.")
+  expect player.marks() == [] and player.screen().contains("The fruit looks right, but")
   player.press(" ")
   player.finish_raid()
   expect player.screen().contains("Nothing missing here.")
