@@ -514,6 +514,13 @@ test "a theft that she never saw doesn't change the chef's bunch" {
   expect player.bunch(1) == (1, 0)
 }
 
+test "the chef's sale is reported beside the warning about the red" {
+  var player = meeting_the_chef(125, "{down}{left}a {down}{down}{left}a ", doubts: 0)
+  expect player.screen().contains("Stash 2  In hand 0  Stall 64  Sold 3 ") and player.marks() != []
+  expect player.advice()
+    == "The chef bought two from the outer top right pile. She'll notice what's red."
+}
+
 type Input = key(KeyChoice) | run_out_the_clock | resize(u8, u8)
 type KeyChoice = Int where 0 <= it < game_keys.size
 
