@@ -66,6 +66,30 @@ test "the advice tells what a look at that moment would bring" {
   }
 }
 
+// What has to be said of a customer's arrival, going by the bananas that left the stall.
+fn news_of(before: Day, after: Day) -> Text? {
+  is_chef = before.queue[0] is :chef
+  for id in 0..8 {
+    gone = before.stall.piles[id].bananas() - after.stall.piles[id].bananas()
+    if gone > 0 {
+      deed = if is_chef { "The chef bought" } else { "She has sold" }
+      return "{deed} {["one", "two"][gone - 1]} from {words.pile_name(id)}."
+    }
+  }
+
+  if is_chef { "The chef bought nothing." } else { none }
+}
+
+test "under the awning the sale is always reported, whatever the monkey has done" {
+  states = states_of_day(each(0..days))
+  var news: Text? = none
+  for at, today in states {
+    if today.phase is :watching(_) { continue }
+    if states[at - 1].phase is :watching(_) { news = news_of(states[at - 1], today) }
+    if today.monkey is none and news is some(text) { expect drawn(today).contains(text) }
+  }
+}
+
 test "the chef's sale fits the screen, whichever pile it's from" {
   sale = seller.Sale { pile: each(0..8), count: each(1, 2) }
   var frame = paint.blank_screen()
