@@ -4,7 +4,6 @@
 The ticket for the chef leaves these open. They're decided here, and the owner may want them otherwise.
 - **How does she count the side of a bunch that faces away from her?** As she remembers it. Its true count would let a theft that she never saw change her sale, against rules 2 and 9. So a bunch that's been robbed from behind can still be her fullest.
 - **Can she "find" a bunch that's behind a taller pile?** No, even if it's the fullest. What she could sell from it would depend on what she can't see, against the same rules.
-- **Does the chef's sale displace the warning about what's in red?** No. It's reported just when any other sale would be.
 
 ## Rules that must always hold
 1. Every banana is on the stall, sold, in hand or in the stash, and the total never changes.
@@ -28,7 +27,7 @@ The ticket for the chef leaves these open. They're decided here, and the owner m
 - The ten customers come in a random order, and each holds her for a time of their own, from 5 to 11 seconds. The screen warns for the last 2.
 - The usual sale: as any customer but the chef arrives, she sells one banana from the corner that she last looked from: off the side that faces her, of the nearest bunch in view that has one there. If neither has, she sells none.
 - As the chef arrives, she picks among the bunches in view that have a banana on her side, on the shelf that she last looked from. She takes the fullest, by the side that she sees plus the far side as she remembers it, and of equals the nearest. The heap doesn't count. He buys two off her side, or one if that's all there is, or nothing if she has no such bunch.
-- The line under the customer's remark says how many were bought and from which pile, or that the chef bought nothing. It gives way to advice while the monkey is on the stall or anything is red.
+- While the monkey is under the awning, the line under the customer's remark says how many were bought and from which pile, or that the chef bought nothing. If anything is red, it warns of that too.
 - While the monkey is on the stall, that line warns about the red. If there's none, it says that the fruit looks right but she'd see the monkey, or else that it all looks right. The reason for a refused key takes its place, and the warning for the last 2 seconds takes the place of both.
 - She remembers each thing as she last saw it, from whichever corner. She built the display herself, so in the morning she knows all of it.
 - One noticed difference doesn't end the day. It's one doubt whatever its size, and doubts last all day. She then remembers the thing as it now is, so putting it right is a new difference.

@@ -97,22 +97,28 @@ fn draw_raid(edit frame: Frame, today: Day, raid: Raid, refusal: Refusal?) {
 }
 
 fn advice(today: Day, raid: Raid) -> Text {
-  if not today.seller.differences(today.stall.piles).is_empty() {
+  corner = today.seller.corner
+  is_any_red = not today.seller.differences(today.stall.piles).is_empty()
+  if today.monkey is none and report_of_sale(raid) is some(report) {
+    // The longest report and this warning just fill the line.
+    "{report} {if is_any_red { "She'll notice what's red." } else { "↓ drops onto the stall." }}"
+  } else if is_any_red {
     "She'll notice what's in red. Turn it, prop it or put something back."
   } else if today.monkey is some(spot) {
-    corner = today.seller.corner
     if spot.is_exposed(today.stall.piles, corner) {
       "The fruit looks right, but she'd see you from the {corner.title}."
     } else {
       "It all looks right from the {corner.title}."
     }
-  } else if raid.customer is :chef {
-    "The chef bought {words.purchase(raid.sale)}. ↓ drops onto the stall."
-  } else if raid.sale is some(sale) {
-    "She has sold one from {words.pile_name(sale.pile)}. ↓ drops onto the stall."
   } else {
     "↓ drops onto the stall."
   }
+}
+
+fn report_of_sale(raid: Raid) -> Text? {
+  if raid.customer is :chef { return "The chef bought {words.purchase(raid.sale)}." }
+  sale = try raid.sale
+  "She has sold one from {words.pile_name(sale.pile)}."
 }
 
 fn draw_verdict(edit frame: Frame, today: Day, verdict: Verdict, finding: Size) {

@@ -1,4 +1,5 @@
 import ./reckless { count_bananas, days, numbers_in, states_of_day }
+import ./robber
 import ./seller
 
 fn drawn(today: Day) -> Text {
@@ -97,6 +98,24 @@ test "the chef's sale fits the screen, whichever pile it's from" {
   count = ["one", "two"][sale.count - 1]
   expect frame.text().lines()[21].trim()
     == "The chef bought {count} from {words.pile_name(sale.pile)}. ↓ drops onto the stall."
+}
+
+test "any sale fits the screen beside the warning about the red" {
+  var today = Day.new(23)
+  today.call_customer()
+  for action in robber.robbery(today, 1) { today.act(action) }
+
+  pile = each(0..8)
+  name = words.pile_name(pile)
+  (customer, sale, report): (Customer, seller.Sale?, Text) = each(
+    (:chef, seller.Sale { pile, count: 2 }, "The chef bought two from {name}."),
+    (:chef, seller.Sale { pile, count: 1 }, "The chef bought one from {name}."),
+    (:chef, none, "The chef bought nothing."),
+    (:poet, seller.Sale { pile, count: 1 }, "She has sold one from {name}."),
+  )
+  var frame = paint.blank_screen()
+  draw_raid(edit frame, today, Raid { customer, time_left: each(8s, 1s), sale }, none)
+  expect frame.text().lines()[21].trim() == "{report} She'll notice what's red."
 }
 
 test "the clock shows the time that's left, and warns a monkey on the stall for the last 2 seconds" {
