@@ -333,6 +333,17 @@ test "a key that's refused says why" {
   expect not player.screen().contains("You have no lime.")
 }
 
+test "at the crate A, S and D change nothing and point to E, which fetches a lime" {
+  var player = raiding()
+  player.press("{down}{down}")
+  before = player.app.today.stall
+  player.press(each("a", "s", "d", "ASD"))
+  expect player.app.today.stall.limes_in_hand == 0 and player.app.today.stall == before
+  expect player.advice() == "Only E fetches a lime from the crate."
+  player.press("e")
+  expect player.app.today.stall.limes_in_hand == 1 and player.app.today.stall.limes_in_crate == 8
+}
+
 test "a monkey with four limes isn't told that a dive will free a paw" {
   var player = raiding()
   player.press("{down}{down}eeee{left}a")
