@@ -282,6 +282,16 @@ pub fn Day.act(edit self, action: Action) {
       and @stall.piles[id].bananas_in(part) == (old @stall.piles[id]).bananas_in(part) - 1
   }
 
+  // A paw gets a lime only from the pile where it stands, or by asking for one at the crate.
+  claim if @stall.limes_in_hand > old @stall.limes_in_hand {
+    @monkey is some(spot)
+      and if spot.pile() is some(id) {
+        @stall.piles[id].limes < old @stall.piles[id].limes
+      } else {
+        spot == monkey.crate and action is :trick(:lime)
+      }
+  }
+
   // It can always get away with what it holds, and keeps hold of its limes.
   claim if @phase is :distracted(_) and action is :dive {
     succeeds
