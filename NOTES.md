@@ -38,7 +38,7 @@ The ticket for the chef leaves these open. They're decided here, and the owner m
 - After a look, ← and → step through the words for all that she noticed: the giveaway first, and the rest in reading order. They stop at each end, and move neither the pointer nor the red.
 - A monkey at a pile that she can't see isn't seen either. Its bananas go to the stash, unless that look brings the doubt that catches it.
 - Being caught ends the day, and she recovers what's in hand and half the stash. She sells those off as bruised, so they count as sold. An odd banana stays with the monkey.
-- The crate has nine limes, and she doesn't count them. The monkey keeps its limes when it dives, so only R at the crate or E at a pile frees those paws.
+- The crate has nine limes, and she doesn't count them. Only E fetches one. There A, S and D change nothing, and the line points to E. The monkey keeps its limes when it dives, so only R at the crate or E at a pile frees those paws.
 - A heap is at most three layers high. S takes its bananas first, and then its limes.
 - R puts a banana where she remembers more: on her side of the bunch, or else in the heap (in place of a lime, if the heap is tall enough but has fewer bananas than she believes), or else on the far side. If nothing's missing there, it's refused.
 - The game pauses while the terminal is smaller than 80 by 24.

@@ -70,7 +70,7 @@ A raid is the time that one customer keeps her back turned.
 - **Being caught.** A look catches you just when she can see you or it brings her doubts to that day's limit. If she can see you, that's what gives you away. Otherwise it's the visible difference that looked largest to her. You lose the bananas that you hold and half of your stash, rounded down, and if you aren't caught you lose nothing.
 - **Her next corner.** Every raid begins with a fresh lottery for her corner. Each corner has one ticket, two more for each of today's doubts about it, and one more for each of yesterday's.
 - **The clock.** You can't touch the stall while she's watching. Each raid starts with its customer's whole time, your moves take none of it, and she looks when it runs out and no sooner. The day lasts until you're caught or the tenth customer has gone.
-- **Tricks.** A trick reaches only the pile where you stand, and one that's refused changes nothing. With a paw free, you can take any banana from that pile. R never makes a side of a bunch fuller, or a heap taller, than she remembers it. A dive always works, and you keep your limes.
+- **Tricks.** A trick reaches only the pile where you stand, and one that's refused changes nothing. With a paw free, you can take any banana from that pile. R never makes a side of a bunch fuller, or a heap taller, than she remembers it. A paw gets a lime only from the pile where you stand, or by E at the crate. A dive always works, and you keep your limes.
 - **Suppers.** The hauls of a week's finished days equal what the troop has eaten plus the larder. A day is counted once, at the look that ends it. The troop eats its supper or else all that there is, and the week is over just when a supper is short or five have been eaten.
 - **Each morning of a week** is the fresh day with the next number, with that weekday's limit and just yesterday's doubts. As long as the week goes on, that morning depends on what she noticed, and not on what was stolen.
 - **Resuming.** If the game accepts the save of an unfinished week, it starts the next morning exactly as if you'd never quit, whichever week and pace you ask for. It's only tested that the game writes and reads the file correctly, and accepts every save of its own.

@@ -61,7 +61,8 @@ pub fn perform(trick: Trick, spot: Spot, seller: Seller, edit stall: Stall) {
 
   id = spot.pile() else {
     match trick {
-      :lime | :take_from(_) if spot == crate => stall.fetch_lime()
+      :lime if spot == crate => stall.fetch_lime()
+      :take_from(_) if spot == crate => fail Refusal.wrong_key
       :put_back if spot == crate => stall.return_lime()
       else => fail Refusal.no_pile
     }

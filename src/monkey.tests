@@ -17,7 +17,8 @@ test "the monkey crosses the scales between the second pile and the third" {
 }
 
 test "limes come from the crate and go back to it" {
-  expect after_tricks([(crate, :lime), (crate, :take_from(:heap))]).limes_in_hand == 2
+  expect after_tricks([(crate, :lime), (crate, :lime)]).limes_in_hand == 2
+  expect after_tricks([(crate, :take_from(:heap))]) fails :wrong_key
   expect after_tricks([(crate, :lime), (crate, :put_back)]) == Stall.new(full)
   expect after_tricks([(scales, :lime)]) fails :no_pile
   expect after_tricks([(crate, :turn)]) fails :no_pile

@@ -37,6 +37,7 @@ pub table Refusal | message: Str {
   no_limes_left   | "You have no lime, and the crate is empty."
   no_room         | "There's no room for it there."
   no_pile         | "There's no pile here."
+  wrong_key       | "Only E fetches a lime from the crate."
   nothing_missing | "Nothing missing here!"
 }
 
