@@ -1,14 +1,14 @@
 # Notes
 
 ## Open questions
-The ticket for the chef leaves these open. They're decided here, and the owner may want them otherwise.
-- **How does she count the side of a bunch that faces away from her?** As she remembers it. Its true count would let a theft that she never saw change her sale, against rules 2 and 9. So a bunch that's been robbed from behind can still be her fullest.
-- **Can she "find" a bunch that's behind a taller pile?** No, even if it's the fullest. What she could sell from it would depend on what she can't see, against the same rules.
+These are decided here, and the owner may want them otherwise.
+- **What does the plank say under a hidden pile that's lower than her guess?** "Sunk, unseen", as under any hidden pile that's lower than she thinks. It can't cost another doubt, so "out of sight" might suit it better.
+- **Does the line still say that she'd see the monkey while fruit is red?** No, it warns only about the red, and then of her turning round. It never says that anything looks right then.
 
 ## Rules that must always hold
 1. Every banana is on the stall, sold, in hand or in the stash, and the total never changes.
 2. She never notices what she can't see from where she stands. Two stalls that look the same from her corner get the same verdict, and leave her with the same memory.
-3. She notices every visible difference from her memory, and never one that isn't there. Her own sales don't count against me.
+3. She notices every visible difference from her memory, and never one that isn't there. A pile that's lower than she guessed isn't one. Her own sales don't count against me.
 4. When I'm caught, the game marks what gave me away, and it's something that she really saw.
 5. The more suspicious a corner is, the more often she checks it, and no corner is ever safe from a check. One of yesterday's doubts counts half as much as one of today's.
 6. I can touch the stall only while her back is turned, and she doesn't look before the clock runs out.
@@ -27,13 +27,14 @@ The ticket for the chef leaves these open. They're decided here, and the owner m
 - The ten customers come in a random order, and each holds her for a time of their own, from 5 to 11 seconds. The screen warns for the last 2.
 - The usual sale: as any customer but the chef arrives, she sells one banana from the corner that she last looked from: off the side that faces her, of the nearest bunch in view that has one there. If neither has, she sells none.
 - As the chef arrives, she picks among the bunches in view that have a banana on her side, on the shelf that she last looked from. She takes the fullest, by the side that she sees plus the far side as she remembers it, and of equals the nearest. The heap doesn't count. He buys two off her side, or one if that's all there is, or nothing if she has no such bunch.
+- So a bunch that's been robbed from behind can still be the chef's, and she passes over a fuller one that's behind a taller pile. Otherwise her sale would depend on what she can't see, against rules 2 and 9.
 - While the monkey is under the awning, the line under the customer's remark says how many were bought and from which pile, or that the chef bought nothing. If anything is red, it warns of that too.
 - While the monkey is on the stall, that line warns about the red. If there's none, it says that the fruit looks right but she'd see the monkey, or else that it all looks right. The reason for a refused key takes its place, and the warning for the last 2 seconds takes the place of both.
 - She remembers each thing as she last saw it, from whichever corner. She built the display herself, so in the morning she knows all of it.
 - One noticed difference doesn't end the day. It's one doubt whatever its size, and doubts last all day. She then remembers the thing as it now is, so putting it right is a new difference.
 - Once she has noticed a pile sink out of her sight, she knows only that it's lower than what hid it, and guesses one layer lower. Learning that it's lower still, by seeing it or by not seeing it behind a lower pile, corrects her memory with no doubt and no red. Seeing it taller than her latest guess is a doubt. Once she has seen its true height, any change counts.
 - R and the evening's "She believes in" take her guess for the height that she remembers.
-- She notices a banana on a heap that she saw was all limes only at her elbow, since she compares limes only where she can count them.
+- Away from her elbow, she misses a banana that's put on a heap that she saw was all limes, since she compares limes only where she can count them.
 - If the last look finds several differences, the one that looks largest to her is the giveaway, and of equals the first in reading order. If she sees the monkey, that is.
 - After a look, ← and → step through the words for all that she noticed: the giveaway first, and the rest in reading order. They stop at each end, and move neither the pointer nor the red.
 - A monkey at a pile that she can't see isn't seen either. Its bananas go to the stash, unless that look brings the doubt that catches it.

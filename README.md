@@ -9,7 +9,7 @@ You're a monkey. Whenever a customer distracts the fruit seller, you have a few 
     tmp/main --week         # five days that can be won or lost
     tmp/main --week --save week.sav
 
-It needs a terminal of 80 by 24 or more, and looks best in 256 colors.
+It needs a terminal of 80 by 24 or more, and 256 colors to show the light. With 16 colors the light doesn't show. Hidden piles still say so on their planks, and the line under the customer's remark still warns you.
 
 ## Keys
 | Key | What it does |
