@@ -9,7 +9,7 @@ You're a monkey. Whenever a customer distracts the fruit seller, you have a few 
     tmp/main --week         # five days that can be won or lost
     tmp/main --week --save week.sav
 
-It needs a terminal of 80 by 24 or more, and 256 colors to show the light. With 16 colors the light doesn't show. Hidden piles still say so on their planks, and the line under the customer's remark still warns you.
+It needs a terminal of 80 by 24 or more, and 256 colors to show the light. With 16 colors the light doesn't show. Hidden piles still say so on their planks.
 
 ## Keys
 | Key | What it does |
@@ -74,17 +74,18 @@ A raid is the time that one customer keeps her back turned.
 - **Suppers.** The hauls of a week's finished days equal what the troop has eaten plus the larder. A day is counted once, at the look that ends it. The troop eats its supper or else all that there is, and the week is over just when a supper is short or five have been eaten.
 - **Each morning of a week** is the fresh day with the next number, with that weekday's limit and just yesterday's doubts. As long as the week goes on, that morning depends on what she noticed, and not on what was stolen.
 - **Resuming.** If the game accepts the save of an unfinished week, it starts the next morning exactly as if you'd never quit, whichever week and pace you ask for. It's only tested that the game writes and reads the file correctly, and accepts every save of its own.
+- **Sharing a file.** Given what the file holds, a save keeps an unfinished week that isn't the game's own, and replaces any other. Either way, it keeps a best week at each pace that neither the file's nor the game's beats. It's only tested that a game knows which week is its own, and that two games take turns at the file.
 - **The best week.** A finished week beats the best at its own pace just when it has more full suppers, or as many and a larger haul. It's only tested that the game compares every week as it ends, and carries the best from week to week.
 
 The proofs stop at the game's state, and assume that the random and JSON libraries do what they claim. They cover which differences are chosen to be red, but nothing that's drawn or worded.
 
 ## What's only tested
-- Everything on the screen. Whole days of random keys check that the numbers add up, that the fruit drawn is the fruit that's there, where the marks, the light and the odds go, and what the planks say.
+- Everything on the screen. Whole days of random keys check that the numbers add up, that the fruit drawn is the fruit that's there, where the marks, the light and the odds go, and what the planks say. They also check that the screen says that it all looks right only when a look would bring no doubt and no catch, and that it reports each sale while you're under the awning.
 - That the game's clock keeps to real time, at either pace, and pauses in a small terminal.
 - Which key does what, and the rest of what each trick does.
 - That her visits really follow the odds, and that each customer comes once.
 - That `--seed` chooses the day or the week, and that without it the day is random.
-- Saving: when it happens, which files are refused, that a failure, a crash or a power cut leaves the previous save whole, and that two games keep each other's best weeks.
+- Saving: when it happens, which files are refused, that a failure, a crash or a power cut leaves the previous save whole, and that games which share a file keep each other's unfinished and best weeks in it.
 - Which of two equal differences gives you away.
 - The balance: a scripted monkey that covers up at two keys a second gets through the day, and one that only grabs doesn't. How hard a week is to win isn't tested.
 
