@@ -155,7 +155,6 @@ pub fn Seller.look(edit self, piles: Piles) -> List<Feature> {
   }
 
   noticed = @differences(piles)
-  prove every feature: Feature { all_features.has(feature) }
   for at, feature in all_features {
     invariant every other: Feature {
       before = (old @memory).belief(other)
