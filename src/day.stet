@@ -1,10 +1,9 @@
 // One day at the market: a customer, a raid and a look, until closing time or the monkey is caught.
 part two_stalls
 
-import arrays
 import random { Rng }
 import ./customers { Customer }
-import ./layout { PileId }
+import ./layout { PileId, pile_count }
 import ./monkey { Direction, Spot, Trick, is_in_sight, is_restoring, scales }
 import ./pile { Count, Pile, Piles, bananas_on }
 import ./seller { Memory, Sale, Seller, Wariness, draw_lot, is_right_sale }
@@ -66,7 +65,7 @@ pub type Day {
   pub readonly album: List<Snapshot> = [],
   rng: Rng,
   // Each pile as it really was when she last saw it, or changed her mind about its height.
-  as_last_judged: ProofOnly<Piles>,
+  as_last_judged: ProofOnly<List<Pile>>,
 }
   // The bananas that the stall accounts for are the ones that she set out in the morning.
   claim @stall.total == bananas_on(@morning)
@@ -118,6 +117,7 @@ pub type Day {
   }
 
   // She knew each pile's height when she last judged it, or else guessed no lower than it was.
+  claim @as_last_judged.size == pile_count
   claim every id: PileId {
     remembered = @seller.memory.belief(Feature { pile: id, aspect: :height })
     then = @as_last_judged[id].height()
@@ -186,7 +186,7 @@ pub fn Day.new(seed: Int, wariness: Wariness = Wariness {}) -> Day {
     morning: piles,
     queue,
     rng,
-    as_last_judged: proof_only(piles),
+    as_last_judged: proof_only(copy piles[..]),
   }
 }
 
@@ -393,8 +393,10 @@ spec fn is_honest_look(before: Seller, after: Seller, piles: Piles, verdict: Ver
 }
 
 // A look judges a pile afresh if she sees it, or changes her mind about its height.
-spec fn judged_at_look(earlier: Piles, piles: Piles, expected: Memory, her: Seller) -> Piles {
-  arrays.filled_by(id => {
+spec fn judged_at_look(earlier: [Pile], piles: Piles, expected: Memory, her: Seller) -> List<Pile> {
+  require earlier.size == pile_count
+
+  List.filled_by(pile_count, id => {
     has_changed_her_mind = her.memory.piles[id].height != expected.piles[id].height
     is_judged = sight.has_line_of_sight(piles, her.corner, id) or has_changed_her_mind
     if is_judged { piles[id] } else { earlier[id] }

@@ -154,6 +154,14 @@ pub fn Seller.look(edit self, piles: Piles) -> List<Feature> {
       == remembered_after_look(piles, @corner, feature, (old @memory).belief(feature))
   }
 
+  // A new guess is lower than what she believed before, and never lower than the pile.
+  claim every feature: Feature {
+    (before, after) = ((old @memory).belief(feature), @memory.belief(feature))
+    if after != before and not is_visible(piles, @corner, feature) {
+      after.is_guess and true_count(piles, feature) <= after.count < before.count
+    }
+  }
+
   noticed = @differences(piles)
   for at, feature in all_features {
     invariant every other: Feature {
