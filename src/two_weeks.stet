@@ -12,6 +12,9 @@ pub fn resuming_is_playing_on(edit app: App, week: Week, asked_for: Week) -> Pro
   claim if succeeds { result }
 
   saved = save.parse(json.encode(Save { week, records: app.records }))
+
+  // The save reads back as it was written.
+  prove identical(saved.week, week) and identical(saved.records, app.records)
   var resumed = App.of_save(saved, asked_for)
   resumed.go_on()
   app.go_to_next()
