@@ -1,4 +1,5 @@
 import ./layout { Corner }
+import ./robber { way_to }
 
 // A day whose first customer has drawn her to the top left.
 fn first_raid(patience: seller.Patience = 5) -> Day {
@@ -24,12 +25,7 @@ fn Day.visit(edit self, id: PileId, tricks: [Trick]) {
 }
 
 fn Day.walk_to(edit self, id: PileId) {
-  goal = Spot.of(id)
-  @act(:step(:down))
-  if goal.shelf is :lower { @act(:step(:down)) }
-  while @monkey != goal {
-    @act(:step(if goal.column < 2 { :left } else { :right }))
-  }
+  for step in way_to(Spot.of(id)) { @act(step) }
 }
 
 const pluck = Trick.take_from(:bunch(:left))

@@ -1,4 +1,6 @@
-import ./reckless { count_bananas, days, end_of_day, numbers_in }
+import ./pile { count_bananas }
+import ./reckless { days, end_of_day }
+import ./screen { cells_on_red, numbers_in, pointers }
 
 fn frame_of(today: Day, page: Size) -> Frame {
   var frame = paint.blank_screen()
@@ -79,16 +81,16 @@ test "only the last picture marks a pile, and only the one that gave the monkey 
   today = end_of_day(each(0..days))
   for page in 0..today.album.size {
     frame = frame_of(today, page)
-    red_cells = reckless.cells_on_red(frame)
+    red_cells = cells_on_red(frame)
     if page == today.album.size - 1 and today.giveaway() is some(:difference(feature)) {
       middle = [46, 55, 64, 73][feature.pile % 4]
       floor = if feature.pile < 4 { 12 } else { 18 }
-      expect reckless.pointers(frame) == [(middle, floor)] and not red_cells.is_empty()
+      expect pointers(frame) == [(middle, floor)] and not red_cells.is_empty()
       expect red_cells.all(
         ((column, row)) => (column - middle).abs() <= 4 and floor - 6 < row < floor
       )
     } else {
-      expect reckless.pointers(frame) == [] and red_cells == []
+      expect pointers(frame) == [] and red_cells == []
     }
   }
 }

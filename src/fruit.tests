@@ -1,3 +1,5 @@
+import ./screen { text_on_red }
+
 const untouched = Impression { height: 3, left: 3, right: 3, limes: 0 }
 
 fn drawn(pile: Pile, scale: Scale, marked: List<Aspect> = []) -> Frame {
@@ -12,12 +14,6 @@ fn drawn(pile: Pile, scale: Scale, marked: List<Aspect> = []) -> Frame {
 
 fn rows(frame: Frame) -> List<Text> { frame.text().lines().map(row => Text(row.trim())) }
 
-fn on_red(frame: Frame) -> List<Text> {
-  frame.runs().map(runs => {
-    runs.filter(run => run.style.background == alarm).map(run => run.text).join("")
-  })
-}
-
 const faked = Pile { left: 3, right: 1, loose: 1, limes: 2 }
 
 test "a pile shows its bunch, the gaps in it, and its limes under its bananas" {
@@ -27,11 +23,11 @@ test "a pile shows its bunch, the gaps in it, and its limes under its bananas" {
 }
 
 test "a mark covers just the part that differs" {
-  expect on_red(drawn(faked, :small, [:bunch(:right)])) == ["▙╮╮", "▛╯╯", "", "", ""]
-  expect on_red(drawn(faked, :small, [:limes])) == ["", "", "", "▄█▄", "▄█▄"]
+  expect text_on_red(drawn(faked, :small, [:bunch(:right)])) == ["▙╮╮", "▛╯╯", "", "", ""]
+  expect text_on_red(drawn(faked, :small, [:limes])) == ["", "", "", "▄█▄", "▄█▄"]
 }
 
 test "a mark always shows, however little is left of the pile" (pile: Pile, aspect: Aspect) {
-  expect on_red(drawn(pile, :large, [aspect])).any(row => not row.is_empty())
-  expect on_red(drawn(pile, :large)).all(row => row.is_empty())
+  expect text_on_red(drawn(pile, :large, [aspect])).any(row => not row.is_empty())
+  expect text_on_red(drawn(pile, :large)).all(row => row.is_empty())
 }

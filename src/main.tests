@@ -4,7 +4,7 @@ import sockets { FakeSignals }
 import system { FakeDisk, FakeEnv, FakeLog, FakeStdin, FakeStdout }
 import unix { FakeTerminal }
 import ./records { Records }
-import ./robber { week_of }
+import ./week { week_of }
 
 with Env = FakeEnv.new(),
   Fs, Disk, FileInfo, FileControl = FakeDisk.new(),
@@ -13,6 +13,13 @@ with Env = FakeEnv.new(),
   Stdin = FakeStdin { input: [], stays_open: true },
   Stdout, Console = FakeStdout.new(),
   Terminal = FakeTerminal.new()
+
+fn run_with(arguments: Str) -> u8 {
+  Env.trusts_arguments = true
+  Env.arguments = arguments.words().map(word => Text(word))
+  Stdout.out.clear()
+  main()
+}
 
 test "Esc quits, and the terminal is put back" {
   // If the Esc were lost, the program would rightly keep running.
@@ -42,13 +49,12 @@ test "it says so if there's no terminal" {
 }
 
 // Plays until the evening, and returns the number that it gives the day.
-fn day_played() -> Text {
+fn day_played(arguments: Str) -> Text {
   // The monkey waits on the scales for longer than any customer stays, even at half speed.
-  Stdout.out.clear()
   Stdin.after(1s, "\r\r\x1b[B")
   Stdin.after(24s, "\r")
   Stdin.after(25s, "\x1b")
-  expect main() == 0
+  expect run_with(arguments) == 0
   output = Stdout.out.utf8_lossy()
   (before, some(_)) = output.cut_text("'s haul") else panic("there was no evening")
   before.cut_last(' ').1 else panic("the day has no number")
@@ -56,59 +62,43 @@ fn day_played() -> Text {
 
 test "--seed chooses the day" {
   run_as_written()
-  Env.trusts_arguments = true
   seed = each("0", "22", "23", "100000", "4294967295")
-  Env.arguments = ["--seed", seed, "--relaxed"]
-  expect day_played() == seed
+  expect day_played("--seed {seed} --relaxed") == seed
 }
 
 test "without --seed, the day is picked at random" with Random = FakeRandom {} {
   run_as_written()
-  days = List.filled_by(3, _ => day_played())
+  days = List.filled_by(3, _ => day_played(""))
   expect Set.of(days).size == 3 and days.all(day => day.size <= 5)
 }
 
 test "the clock runs at full speed, unless --relaxed halves it" {
   run_as_written()
   is_relaxed = each(false, true)
-  Env.trusts_arguments = true
-  Env.arguments = if is_relaxed { ["--seed", "23", "--relaxed"] } else { ["--seed", "23"] }
+  arguments = if is_relaxed { "--seed 23 --relaxed" } else { "--seed 23" }
 
   // The monkey waits on the scales for 7 seconds, and the postman stays for 6.
   Stdin.after(1s, "\r\r\x1b[B")
   Stdin.after(8s, "\x1b")
-  expect main() == 0 and Stdout.out.contains("THIEF!") == not is_relaxed
+  expect run_with(arguments) == 0 and Stdout.out.contains("THIEF!") == not is_relaxed
 }
 
 test "--week starts on the Monday of the week that --seed chooses" {
   run_as_written()
-  Env.trusts_arguments = true
-  Env.arguments = ["--week", "--seed", "23"]
   Stdin.after(1s, "\r")
   Stdin.after(2s, "\x03")
-  expect main() == 130 and Stdout.out.contains("Monday, week 23")
+  expect run_with("--week --seed 23") == 130 and Stdout.out.contains("Monday, week 23")
 }
 
 test "Ctrl-C interrupts the game even while Esc is asking" {
   run_as_written()
-  Env.trusts_arguments = true
-  Env.arguments = ["--week"]
   Stdin.after(1s, "\r\x1b")
   Stdin.after(2s, "\x03")
-  expect main() == 130 and Stdout.out.contains("Really quit?")
+  expect run_with("--week") == 130 and Stdout.out.contains("Really quit?")
 }
 
 test "a seed that isn't a day's number is refused" {
-  Env.trusts_arguments = true
-  Env.arguments = ["--seed", each("-1", "4294967296", "banana")]
-  expect main() == 2
-}
-
-fn run_with(arguments: Str) -> u8 {
-  Env.trusts_arguments = true
-  Env.arguments = arguments.words().map(word => Text(word))
-  Stdout.out.clear()
-  main()
+  expect run_with("--seed {each("-1", "4294967296", "banana")}") == 2
 }
 
 fn save_a_monday() {

@@ -1,9 +1,6 @@
 // A monkey that presses keys at random, so that the screen can be checked in many states.
 import random { Rng }
-import extra/tui { Frame, Style }
 import ./day { Action, Day }
-import ./paint
-import ./pile { Piles }
 import ./seller { Wariness }
 
 const actions: List<Action> = [
@@ -56,47 +53,6 @@ pub fn end_of_day(seed: Int) -> Day { states_of_day(seed).last() else panic("a d
 
 // The screen's tests play the days numbered below this.
 pub const days = 30
-
-// This counts without the game's own helpers.
-pub fn count_bananas(piles: Piles) -> Int { piles.sum(pile => pile.left + pile.right + pile.loose) }
-
-// The whole numbers in a line, in order.
-pub fn numbers_in(line: Str) -> List<Int> {
-  line.words().filter_map(word => word.trim_suffix(".").to_int())
-}
-
-pub fn cells_on_red(frame: Frame) -> List<(Int, Int)> {
-  cells_where(frame, style => style.background == paint.alarm)
-}
-
-// The column and row of each cell that has such a style.
-pub fn cells_where(frame: Frame, is_wanted: fn(Style) -> Bool) -> List<(Int, Int)> {
-  var cells = List<(Int, Int)>()
-  for row, runs in frame.runs() {
-    var column = 0
-    for run in runs {
-      for _ in run.text.chars {
-        if is_wanted(run.style) { cells.push((column, row)) }
-        column += 1
-      }
-    }
-  }
-
-  cells
-}
-
-// The column in the middle of each pointer at a giveaway, and its row.
-pub fn pointers(frame: Frame) -> List<(Int, Int)> {
-  var found = List<(Int, Int)>()
-  for row, line in frame.text().lines() {
-    chars = line.char_list()
-    for column in 2..chars.size - 2 {
-      if chars[column - 2..column + 3] == "THIS!".char_list() { found.push((column, row)) }
-    }
-  }
-
-  found
-}
 
 test "those days reach the states that the screen could get wrong" {
   states = List.filled_by(days, seed => states_of_day(seed)).flat_map(states => states)

@@ -1,4 +1,4 @@
-import ./robber { week_of }
+import ./week { week_of }
 
 fn records_of(weeks: [Week]) -> Records {
   var records = Records.new()

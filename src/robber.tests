@@ -1,9 +1,7 @@
 // A monkey that takes just what a test asks for. Its moves take no time, so one raid is enough.
 import ./day { Action, Day }
 import ./monkey { Spot }
-import ./pace { Pace }
 import ./pile { Part }
-import ./week { Outcome, Week }
 
 // The moves that stash this many bananas, from under the awning and back.
 pub fn robbery(today: Day, count: Int) -> List<Action> {
@@ -19,16 +17,10 @@ pub fn robbery(today: Day, count: Int) -> List<Action> {
   thefts[..count].flat_map(theft => theft)
 }
 
+// The moves from under the awning to this spot.
 pub fn way_to(spot: Spot) -> List<Action> {
   List.filled(if spot.shelf is :upper { 1 } else { 2 }, Action.step(:down)) + List.filled(
     (spot.column - 2).abs(),
     Action.step(if spot.column < 2 { :left } else { :right }),
   )
-}
-
-// A week whose days so far had these hauls, and no doubts.
-pub fn week_of(hauls: [Int], seed: u32 = 23, pace: Pace = :brisk) -> Week {
-  var week = Week.new(seed, pace)
-  for haul in hauls { week.finish_day(Outcome { haul, caught: none, doubts: [] }) }
-  week
 }

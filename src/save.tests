@@ -1,8 +1,10 @@
 import sim
 import system { FakeDisk }
 import tasks
+import ./pile { count_bananas }
 import ./reckless
-import ./robber { week_of }
+import ./robber
+import ./week { week_of }
 
 with Fs, Disk, FileInfo, FileControl = FakeDisk.new()
 
@@ -42,7 +44,7 @@ test "a day on which any amount of the stall is stripped is possible" {
   var week = Week.new(u32(each(20..26)), :brisk)
   var raid = week.morning()
   raid.call_customer()
-  for count in 0..=reckless.count_bananas(raid.stall.piles) {
+  for count in 0..=count_bananas(raid.stall.piles) {
     var today = copy raid
     for action in robber.robbery(today, count) { today.act(action) }
     while not today.is_over() {

@@ -1,4 +1,6 @@
-import ./reckless { count_bananas, days, states_of_day }
+import ./pile { count_bananas }
+import ./reckless { days, states_of_day }
+import ./screen { cells_on_red, cells_where, pointers }
 
 fn drawn(today: Day) -> Frame {
   var frame = paint.blank_screen()
@@ -17,7 +19,7 @@ fn pile_under(column: Int, row: Int) -> Int? {
 
 fn piles_on_red(frame: Frame) -> Set<Int> {
   var piles = Set<Int>()
-  for (column, row) in reckless.cells_on_red(frame) {
+  for (column, row) in cells_on_red(frame) {
     piles.add(pile_under(column, row) else panic("the red at {column}, {row} is on no pile"))
   }
 
@@ -35,7 +37,7 @@ test "just the piles that she would notice, or has noticed, are red" {
     }
 
     frame = drawn(today)
-    expect piles_on_red(frame) == piles_of(features) and reckless.pointers(frame) == []
+    expect piles_on_red(frame) == piles_of(features) and pointers(frame) == []
   }
 }
 
@@ -46,16 +48,16 @@ test "one pointer is under whatever gave the monkey away" {
     match today.giveaway() {
       some(:difference(feature)) => {
         row = if feature.pile < 4 { 10 } else { 18 }
-        expect reckless.pointers(frame) == [(pile_columns[feature.pile % 4], row)]
+        expect pointers(frame) == [(pile_columns[feature.pile % 4], row)]
         expect piles_on_red(frame) == piles_of([feature])
       }
       some(:monkey(spot)) => {
         middle = spot_columns[spot.column]
-        expect reckless.pointers(frame) == [(middle, if spot.shelf is :upper { 10 } else { 18 })]
-        red_cells = reckless.cells_on_red(frame)
+        expect pointers(frame) == [(middle, if spot.shelf is :upper { 10 } else { 18 })]
+        red_cells = cells_on_red(frame)
         expect not red_cells.is_empty() and red_cells.all(cell => (cell.0 - middle).abs() <= 3)
       }
-      none => expect reckless.pointers(frame) == []
+      none => expect pointers(frame) == []
     }
   }
 }
@@ -94,12 +96,11 @@ test "she's drawn at her corner, and the light shows what she can see from there
     frame = drawn(today)
     corner = today.seller.corner
     is_left = corner.side is :left
-    expect reckless
-      .cells_where(frame, style => style.color == dress)
+    expect cells_where(frame, style => style.color == dress)
       .has((if is_left { 3 } else { 75 }, if corner.shelf is :upper { 8 } else { 16 }))
 
-    lit_cells = reckless.cells_where(frame, style => style.background == lit)
-    bright_cells = reckless.cells_where(frame, style => style.color == yellow)
+    lit_cells = cells_where(frame, style => style.background == lit)
+    bright_cells = cells_where(frame, style => style.color == yellow)
     lines = frame.text().lines().map(line => line.pad_end(80).char_list())
     for id, pile in today.stall.piles {
       (middle, floor) = (pile_columns[id % 4], if id < 4 { 10 } else { 18 })
@@ -121,9 +122,7 @@ test "she's drawn at her corner, and the light shows what she can see from there
 }
 
 fn is_monkey_lit(frame: Frame) -> Bool {
-  not reckless
-    .cells_where(frame, style => style.color == fur and style.background == lit)
-    .is_empty()
+  not cells_where(frame, style => style.color == fur and style.background == lit).is_empty()
 }
 
 test "a monkey on the scales or the crate stands in the light, since she can see it there" {
@@ -144,7 +143,7 @@ test "wherever the monkey stands, it's in the light just when staying there woul
     frame = drawn(today)
     top_of_spot = (spot_columns[spot.column] - 3, if spot.shelf is :upper { 3 } else { 11 })
     expect is_monkey_lit(frame) == is_seen
-    expect reckless.cells_where(frame, style => style.background == lit).has(top_of_spot) == is_seen
+    expect cells_where(frame, style => style.background == lit).has(top_of_spot) == is_seen
   }
 }
 

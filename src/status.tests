@@ -1,5 +1,7 @@
-import ./reckless { count_bananas, days, numbers_in, states_of_day }
+import ./pile { count_bananas }
+import ./reckless { days, states_of_day }
 import ./robber
+import ./screen { numbers_in }
 import ./seller
 
 fn drawn(today: Day) -> Text {

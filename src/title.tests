@@ -1,4 +1,4 @@
-import ./robber { week_of }
+import ./week { week_of }
 
 fn drawn(week: Week?, records: Records = Records.new()) -> Text {
   var frame = paint.blank_screen()

@@ -4,8 +4,9 @@ import ./monkey { Spot }
 import ./pace { Pace }
 import ./pile
 import ./records
-import ./robber { robbery, way_to, week_of }
-import ./week { Outcome, Week }
+import ./robber { robbery, way_to }
+import ./screen { pointers, text_on_red }
+import ./week { Outcome, Week, week_of }
 
 with Fs, Disk, FileInfo, FileControl = FakeDisk.new(), Log = FakeLog.new()
 
@@ -27,11 +28,11 @@ fn Player.new(pace: Pace = :brisk) -> Player {
   player
 }
 
-fn Player.screen(edit self) -> Text {
-  frame =
-    @session.render((edit provider) => with ui.View = edit provider { show(edit @app, @save_file) })
-  frame.text()
+fn Player.frame(edit self) -> Frame {
+  @session.render((edit provider) => with ui.View = edit provider { show(edit @app, @save_file) })
 }
+
+fn Player.screen(edit self) -> Text { @frame().text() }
 
 fn Player.press(edit self, keys: Str) {
   @session.send_keys(keys)
@@ -119,28 +120,11 @@ test "Esc quits, and q doesn't" {
 
 fn Player.finish_raid(edit self) { @wait(@time_left() * 100 / @app.pace.percent) }
 
-// The text that's drawn on red, row by row.
-fn Player.marks(edit self) -> List<Text> {
-  frame =
-    @session.render((edit provider) => with ui.View = edit provider { show(edit @app, @save_file) })
-  frame.runs()
-    .map(
-      runs => runs.filter(run => run.style.background == paint.alarm).map(run => run.text).join("")
-    )
-    .filter(text => not text.is_empty())
-}
+// The text that's drawn on red, in the rows that have any.
+fn Player.marks(edit self) -> List<Text> { text_on_red(@frame()).filter(row => not row.is_empty()) }
 
 // The line under the customer's remark.
 fn Player.advice(edit self) -> Text { @screen().lines()[21].trim() }
-
-// The column in the middle of the pointer at the giveaway, and its row.
-fn pointer(screen: Str) -> (Int, Int)? {
-  for row, text in screen.lines() {
-    if text.cut_text("THIS!") is (before, some(_)) { return (before.char_count() + 2, row) }
-  }
-
-  none
-}
 
 test "what she would notice is red until it's hidden" {
   var player = raiding()
@@ -179,7 +163,7 @@ test "a difference that she notices is a doubt, and raises the odds of its corne
   screen = player.screen()
   expect screen.contains("the inner top right pile has sunk.") and screen.contains("Doubts ?····")
   expect screen.lines()[10].trim().ends_with("? 50%") and screen.count("17%") == 3
-  expect pointer(screen) is none
+  expect pointers(player.frame()) == []
 }
 
 test "only the difference that gave the monkey away is marked" {
@@ -187,7 +171,7 @@ test "only the difference that gave the monkey away is marked" {
   player.press("{down}{right}a{left}{left}a{left}a{down}a {down}{down}{left}aa ")
   player.finish_raid()
   expect player.screen().contains("the inner bottom left pile showed 3 bananas, and now shows 1.")
-  expect pointer(player.screen()) == (28, 18)
+  expect pointers(player.frame()) == [(28, 18)]
   expect player.marks() == [" ╭ ╭▗▛", " ╰ ╰▝▙"]
 }
 
@@ -197,7 +181,7 @@ test "how far a pile has sunk out of her sight makes no difference to the giveaw
   player.press("{down}{left}a{left}a{down}a {down}{down}{left}aa ")
   player.finish_raid()
   expect player.screen().contains("the inner bottom left pile showed 3 bananas, and now shows 1.")
-  expect pointer(player.screen()) == (28, 18)
+  expect pointers(player.frame()) == [(28, 18)]
 }
 
 // Presses the keys during a raid, waits for her look, and returns the words for all that she
@@ -261,7 +245,7 @@ test "a monkey that's seen is marked itself" {
   player.press(down)
   player.finish_raid()
   expect player.screen().contains("a monkey, in plain view")
-    and pointer(player.screen()) == (39, 10)
+    and pointers(player.frame()) == [(39, 10)]
 }
 
 // Takes one banana from each side of every bunch.
@@ -279,7 +263,7 @@ test "the arrows step through all that she noticed, and the pointer stays at the
   for at, name in piles {
     screen = player.screen()
     expect screen.contains("the {name} pile showed") and screen.contains("← {at + 1} of 5 →")
-    expect screen.contains("gave you away") == (at == 0) and pointer(screen) == (14, 10)
+    expect screen.contains("gave you away") == (at == 0) and pointers(player.frame()) == [(14, 10)]
     player.press(right)
   }
 
@@ -302,7 +286,7 @@ test "the arrows step through doubts that don't catch the monkey, and each look 
   player.press("{down}{left}a{down}a ")
   player.finish_raid()
   player.press(right)
-  expect player.screen().contains("the inner bottom left pile") and pointer(player.screen()) is none
+  expect player.screen().contains("the inner bottom left pile") and pointers(player.frame()) == []
   player.press("\r{down}")
   player.finish_raid()
   expect player.screen().contains("a monkey, in plain view")
@@ -415,7 +399,7 @@ test "the evening's picture marks the difference that gave the monkey away" {
   player.press("{down}{right}a{left}{left}a{left}a{down}a {down}{down}{left}aa ")
   player.finish_raid()
   player.press("\r")
-  expect pointer(player.screen()) == (55, 18) and player.marks() == ["╭╭▟", "╰╰▜"]
+  expect pointers(player.frame()) == [(55, 18)] and player.marks() == ["╭╭▟", "╰╰▜"]
 }
 
 test "an honest day has an evening too, and N starts the next" {

@@ -1,4 +1,11 @@
-import ./robber { week_of }
+import ./robber
+
+// A week whose days so far had these hauls, and no doubts.
+pub fn week_of(hauls: [Int], seed: u32 = 23, pace: Pace = :brisk) -> Week {
+  var week = Week.new(seed, pace)
+  for haul in hauls { week.finish_day(Outcome { haul, caught: none, doubts: [] }) }
+  week
+}
 
 test "a week can be won with nothing over" {
   week = week_of([20, 22, 25, 28, 30])
