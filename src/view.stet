@@ -13,7 +13,7 @@ import ./summary
 import ./title
 import ./troop
 
-const tick = 100ms
+pub const tick = 100ms
 const page_time = 400ms
 
 table action_for(key: Key) -> Action? {

@@ -1,62 +1,14 @@
-// A Session runs the view with no terminal.
 import system { FakeDisk, FakeLog }
 import ./monkey { Spot }
 import ./pace { Pace }
 import ./pile
+import ./play/player { Player, down, left, playing, pluck_every_bunch, raiding, right, seed, up }
 import ./records
-import ./robber { robbery, way_to }
-import ./screen { pointers, text_on_red }
+import ./robber { way_to }
+import ./screen { pointers }
 import ./week { Outcome, Week, week_of }
 
 with Fs, Disk, FileInfo, FileControl = FakeDisk.new(), Log = FakeLog.new()
-
-const up = "\x1b[A"
-const down = "\x1b[B"
-const right = "\x1b[C"
-const left = "\x1b[D"
-
-// On this day the upper shelf is 3, 3, 3 and 2 high, and the first customer is at the top left.
-const seed = 23
-
-type Player { app: App, session: ui.Session, save_file: Path? = none }
-
-// A player who has read the title screen.
-fn Player.new(pace: Pace = :brisk) -> Player {
-  var player = Player { app: App.new(seed, pace), session: ui.Session.new((80, 24)) }
-  expect player.screen().contains("You are a monkey.")
-  player.press("\r")
-  player
-}
-
-fn Player.frame(edit self) -> Frame {
-  @session.render((edit provider) => with ui.View = edit provider { show(edit @app, @save_file) })
-}
-
-fn Player.screen(edit self) -> Text { @frame().text() }
-
-fn Player.press(edit self, keys: Str) {
-  @session.send_keys(keys)
-  _ = @screen()
-}
-
-fn Player.wait(edit self, time: Duration) {
-  for _ in 0..time / tick {
-    @session.advance(tick)
-    _ = @screen()
-  }
-}
-
-// A player whose first customer has just arrived.
-fn raiding() -> Player {
-  var player = Player.new()
-  player.press("\r")
-  expect player.app.today.seller.corner is :upper_left
-  player
-}
-
-fn Player.time_left(self) -> Duration {
-  if @app.today.phase is :distracted(raid) { raid.time_left } else { 0s }
-}
 
 test "the keys move the monkey and work its tricks, with or without Caps Lock" {
   var player = raiding()
@@ -85,7 +37,7 @@ test "she turns round when the customer's time is up, and the screen warns of it
 }
 
 test "every customer gives the monkey their whole time, whatever it presses and however long it waited" {
-  var player = Player.new()
+  var player = Player.new(App.new(seed))
   for _ in 0..10 {
     player.wait(250ms)
     player.session.advance(50ms)
@@ -117,14 +69,6 @@ test "Esc quits, and q doesn't" {
   player.press("\x1b")
   expect player.session.has_quit()
 }
-
-fn Player.finish_raid(edit self) { @wait(@time_left() * 100 / @app.pace.percent) }
-
-// The text that's drawn on red, in the rows that have any.
-fn Player.marks(edit self) -> List<Text> { text_on_red(@frame()).filter(row => not row.is_empty()) }
-
-// The line under the customer's remark.
-fn Player.advice(edit self) -> Text { @screen().lines()[21].trim() }
 
 test "what she would notice is red until it's hidden" {
   var player = raiding()
@@ -248,10 +192,6 @@ test "a monkey that's seen is marked itself" {
     and pointers(player.frame()) == [(39, 10)]
 }
 
-// Takes one banana from each side of every bunch.
-const pluck_every_bunch = "{down}{left}ad{left}ad {down}{right}ad{right}ad "
-  + "{down}{down}{left}ad{left}ad {down}{down}{right}ad{right}ad "
-
 test "the arrows step through all that she noticed, and the pointer stays at the giveaway" {
   var player = raiding()
   player.press(pluck_every_bunch)
@@ -345,15 +285,8 @@ test "a monkey isn't sent to an empty crate for a lime" {
   expect player.screen().contains("You have no lime, and the crate is empty.")
 }
 
-fn Player.sit_out_the_day(edit self) {
-  while not @app.today.is_over() {
-    @press("\r")
-    @finish_raid()
-  }
-}
-
 test "she'll be back to check after the ninth customer, but not after the tenth" {
-  var player = Player.new()
+  var player = Player.new(App.new(seed))
   customer = each(9, 10)
   for _ in 1..customer {
     player.press("\r")
@@ -403,7 +336,7 @@ test "the evening's picture marks the difference that gave the monkey away" {
 }
 
 test "an honest day has an evening too, and N starts the next" {
-  var player = Player.new()
+  var player = Player.new(App.new(seed))
   player.sit_out_the_day()
   player.press("\r")
   expect player.screen().contains("Empty Paws") and player.screen().contains("never suspected")
@@ -412,7 +345,7 @@ test "an honest day has an evening too, and N starts the next" {
 }
 
 test "a relaxed clock runs at half speed" {
-  var player = Player.new(:relaxed)
+  var player = Player.new(App.new(seed, :relaxed))
   player.press("\r")
   at_start = player.time_left()
   player.wait(2s)
@@ -435,7 +368,7 @@ test "the game pauses while the terminal is too small, and is centered in a larg
 }
 
 test "a chef who comes first buys two from the nearest bunch" {
-  var player = past_title(App.new(27), none)
+  var player = Player.new(App.new(27))
   player.press("\r")
   screen = player.screen()
   expect screen.contains("The chef bought two from the outer top left pile.")
@@ -444,7 +377,7 @@ test "a chef who comes first buys two from the nearest bunch" {
 
 // Presses the keys at the first customer of a day whose second is the chef, and then brings him.
 fn meeting_the_chef(number: u32, keys: Str, doubts: Int, pace: Pace = :brisk) -> Player {
-  var player = past_title(App.new(number, pace), none)
+  var player = Player.new(App.new(number, pace))
   player.press("\r{keys}")
   player.finish_raid()
   player.press("\r")
@@ -536,37 +469,6 @@ test "any keys at any size leave a screen to draw" (inputs: List<Input>) {
 
     expect player.screen().contains("Esc quit")
   }
-}
-
-// A player on the next morning of a week.
-fn playing(week: Week, save_file: Path? = none) -> Player {
-  past_title(App.of_week(week), save_file)
-}
-
-fn past_title(app: App, save_file: Path?) -> Player {
-  var player = Player { app, session: ui.Session.new((80, 24)), save_file }
-  _ = player.screen()
-  player.press("\r")
-  player
-}
-
-fn Player.stash(edit self, count: Int) {
-  for action in robbery(@app.today, count) { @app.act(action) }
-}
-
-// Plays from the morning to the evening, by being caught with twice the haul.
-fn Player.bring_home(edit self, haul: Int) {
-  @press("\r")
-  @stash(2 * haul)
-  @press(down)
-  @finish_raid()
-  @press("\r")
-}
-
-fn Player.sign(edit self) -> Text { @screen().lines()[1].replace("█", "").trim() }
-
-fn Player.odds(edit self) -> List<Int> {
-  @screen().words().filter_map(word => word.strip_suffix("%")?.to_int())
 }
 
 // Plucks the side of a bunch that faces her.
@@ -775,7 +677,7 @@ fn saved_in(file: Path) -> save.Save { save.load(file) else panic("nothing was s
 
 // A player who runs the game again, and asks for another week at another pace.
 fn resuming(file: Path) -> Player {
-  past_title(App.of_save(saved_in(file), Week.new(7, :relaxed)), file)
+  Player.new(App.of_save(saved_in(file), Week.new(7, :relaxed)), file)
 }
 
 test "a week resumes on the morning after its last finished day" {
@@ -875,17 +777,7 @@ type Sharer { player: Player, own: Week? }
 // Starts a game as main does.
 fn sharing(file: Path, fresh: Week) -> Sharer {
   saved = save.load(file) else return Sharer { player: playing(fresh, file), own: none }
-  Sharer { player: past_title(App.of_save(saved, fresh), file), own: saved.week }
-}
-
-// Like `bring_home`, but it skips most of the clock's ticks.
-fn Player.hurry_home(edit self, haul: Int) {
-  @press("\r")
-  @stash(2 * haul)
-  @press(down)
-  @app.pass_time((@time_left() - 1ms) * 100 / @app.pace.percent)
-  @wait(tick)
-  @press("\r")
+  Sharer { player: Player.new(App.of_save(saved, fresh), file), own: saved.week }
 }
 
 // A game finishes a day with a haul, or quits and is started again with other options.
@@ -912,7 +804,7 @@ test "however three games take turns at one file, each replaces only its own wee
     }
 
     before = save.load(file)?.week
-    game.player.hurry_home(haul)
+    game.player.bring_home(haul)
     week = game.player.app.week else panic("it plays a week")
     best.consider(week)
 
