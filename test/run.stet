@@ -1,7 +1,7 @@
 // Types into the built program, PROGRAM, on a terminal of its own, and checks what it draws.
 //
 // It plays one short day against the real clock, and saves a week on the real disk. Whole screens
-// are tested in src/view.tests.
+// are tested in src/play/.
 import exec
 import net
 import tasks
