@@ -44,3 +44,14 @@ test "an honest day has an evening too, and N starts the next" {
   player.press(each("n", "N"))
   expect player.app.seed == 24 and player.screen().contains("The market opens.")
 }
+
+test "day 0 follows the last day that has a number" {
+  var player = Player.new(App.new(4294967295))
+  for (number, total) in [(4294967295, 70), (0, 68)] {
+    player.bring_home(0)
+    screen = player.screen()
+    expect screen.contains("Day {number}'s haul: 0 bananas")
+    expect screen.contains("in the stash = {total}.")
+    player.press("n")
+  }
+}

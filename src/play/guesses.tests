@@ -16,6 +16,11 @@ fn Player.raid(edit self, keys: Str) -> List<Text> {
   told
 }
 
+// The words on the plank under the inner top left pile.
+fn Player.inner_plank(edit self) -> Text {
+  @screen().lines()[10].char_list()[22..=34].map(char => "{char}").join("").trim()
+}
+
 const inner_has_sunk = "the inner top left pile has sunk."
 const outer_has_sunk = "the outer top left pile has sunk."
 
@@ -55,4 +60,16 @@ test "once she has seen a sunken pile's true height, it counts if it sinks again
   expect player.raid("\r{down}{left}{left}ss ") == [outer_has_sunk]
   expect player.raid("\r{down}{left}s ") == [inner_has_sunk]
   expect player.screen().contains("Doubts ???··")
+}
+
+test "R and the plank go by her guess" {
+  var player = raiding()
+  expect player.raid("{down}{left}sss ") == [inner_has_sunk]
+  player.press("\r")
+  expect player.marks() == [] and player.inner_plank() == "sunk, unseen"
+  player.press("{down}{left}{left}ddd{right}rr")
+  expect player.inner_plank() == "out of sight"
+  player.press("r")
+  expect player.advice() == "Nothing missing here!"
+  expect player.screen().contains("Stash 3  In hand 1  Stall 64  Sold 2 ")
 }

@@ -42,6 +42,18 @@ test "a key that's refused says why" {
   expect not player.screen().contains("You have no lime.")
 }
 
+test "the scales, a bare bunch and the crate each refuse in their own words" {
+  var player = raiding()
+  player.press("{down}a")
+  expect player.advice() == "There's no pile here."
+  player.press("{left}aaaa")
+  expect player.advice() == "There's nothing left to take there."
+  expect player.screen().contains("In hand 3 ")
+  player.press("{right}{down}r")
+  expect player.advice() == "You have no lime. Fetch one from the crate."
+  expect player.screen().contains("In hand 3 ")
+}
+
 test "at the crate A, S and D change nothing and point to E, which fetches a lime" {
   var player = raiding()
   player.press("{down}{down}")

@@ -32,6 +32,22 @@ test "where she'd see the monkey, the line says so, and not that it all looks ri
   expect player.advice() == "It all looks right from the top left."
 }
 
+test "while fruit is red, the line doesn't add that she'd see the monkey" {
+  var player = raiding()
+  player.press("{down}{left}a")
+  expect player.advice() == "She'll notice what's in red. Turn it, prop it or put something back."
+}
+
+test "a monkey that keeps still where she can't see it gets its banana away" {
+  var player = raiding()
+  player.press("{down}{down}{right}a")
+  player.finish_raid()
+  screen = player.screen()
+  expect screen.contains("You keep very, very still, and she can't see you from the top left.")
+  expect screen.contains("Stash 1  In hand 0  Stall 68  Sold 1 ")
+    and screen.contains("Doubts ·····")
+}
+
 test "a lime isn't counted as a banana in hand" {
   var player = raiding()
   player.press("{down}{down}e{left}a")

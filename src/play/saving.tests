@@ -86,6 +86,30 @@ test "a save that fails is on the screen, play goes on, and the next save catche
   expect app.seed == 29 and app.records.best(:brisk)?.total_haul() == 18
 }
 
+test "a file that's spoiled during play is left as it is, and each screen says so" {
+  var player = playing(week_of([]), "week.sav")
+  io.save("week.sav", "hello")
+  player.press("\r{down}")
+  player.finish_raid()
+
+  // These are the rows in the market, in the evening and at the summary.
+  for (row, key) in [(22, "\r"), (0, "n"), (0, "n")] {
+    expect player.screen().lines()[row].trim()
+      == "The week wasn't saved: the file isn't a possible save."
+    player.press(key)
+  }
+
+  expect io.read_text("week.sav") == "hello"
+}
+
+test "of two games that play alike, only the first is saved" {
+  var first = playing(week_of([]), "week.sav"), second = playing(week_of([]), "week.sav")
+  first.bring_home(18)
+  second.bring_home(18)
+  expect not first.screen().contains("saved") and second.screen().contains(another_games_week)
+  expect saved_hauls("week.sav") == [18]
+}
+
 test "a second game leaves the first one's unfinished week in the file, and adds its own best" {
   var first = playing(Week.new(23, :brisk), "week.sav")
   var second = playing(Week.new(5, :relaxed), "week.sav")
