@@ -4,7 +4,7 @@ part two_weeks
 import ./day { Action, Day }
 import ./pace { Pace }
 import ./records { Records }
-import ./save { Save }
+import ./save { Save, SaveFile }
 import ./stall { Refusal }
 import ./week { Outcome, Week, Weekday }
 
@@ -30,8 +30,8 @@ pub type App {
   pub readonly is_asking: Bool = false,
   // Why the day that has just ended wasn't saved.
   pub readonly save_failure: Text? = none,
-  // The weeks that this game may replace in its file, which `save.store` keeps up to date.
-  pub own_weeks: List<Week> = [],
+  // This is none without `--save`.
+  save_file: SaveFile? = none,
 }
   // The evening comes only once the day is over, and always has a page to show.
   claim if @screen is :evening(page) { @today.is_over() and page < @today.album.size }
@@ -90,18 +90,28 @@ pub fn App.of_week(take week: Week, take records: Records = Records.new()) -> Ap
   App { pace: week.pace, seed: week.day_number(), today: week.morning(), week, records }
 }
 
-// Resumes the saved week, or opens `fresh` if that one is over.
-pub fn App.of_save(saved: Save, fresh: Week) -> App {
+// Opens a week that's saved in the file at `path`. That's `fresh`, unless there's one to resume.
+pub fn App.of_file(path: Path, fresh: Week) -> App {
   require not fresh.is_over()
 
-  week = if saved.week.is_over() { fresh } else { saved.week }
-  App { ..App.of_week(week, saved.records), own_weeks: [saved.week] }
+  (save_file, in_file) = save.open(path)
+  opened = if in_file is some(saved) { App.of_save(saved, fresh) } else { App.of_week(fresh) }
+  App { ..opened, save_file }
 }
 
-// The file may have had better weeks from another game.
-pub fn App.note_records(edit self, take records: Records) { @records = records }
+// Resumes the saved week, or opens `fresh` if that one is over.
+fn App.of_save(saved: Save, fresh: Week) -> App {
+  require not fresh.is_over()
 
-pub fn App.note_unsaved(edit self, reason: Str) { @save_failure = reason }
+  App.of_week(if saved.week.is_over() { fresh } else { saved.week }, saved.records)
+}
+
+// Does nothing unless the game has a file.
+pub fn App.save_week(edit self) {
+  if @week is some(week) and edit @save_file is some(file) {
+    file.save(week, edit @records) catch unsaved { @save_failure = unsaved.reason }
+  }
+}
 
 // The week, if there is one, and which of its days is on the screen.
 pub fn App.day_of_week(self) -> (Week, Weekday)? {
@@ -199,5 +209,5 @@ pub fn App.go_to_next(edit self) {
     }
   }
 
-  self = App { ..next, screen: :market, own_weeks: @own_weeks }
+  self = App { ..next, screen: :market, save_file: @save_file }
 }

@@ -8,7 +8,6 @@ import terminal
 import extra/term_ui as ui
 import ./app { App }
 import ./pace { Pace }
-import ./save
 import ./view
 import ./week { Week }
 
@@ -32,14 +31,12 @@ const random_days = 100_000
 const time_to_stop = 5s
 
 // Takes over the terminal, runs the view until it ends, and then puts the terminal back.
-fn run_on_screen(edit app: App, save_file: Path?) -> ui.Ending {
+fn run_on_screen(edit app: App) -> ui.Ending {
   (ending, received) = terminal.full_screen(time_to_stop, screen => with ScreenIo = screen.io() {
     ui.run(
       edit app,
       ui.Options { uses_mouse: false },
-      (edit draft, edit provider) => with ui.View = edit provider {
-        view.show(edit draft, save_file)
-      },
+      (edit draft, edit provider) => with ui.View = edit provider { view.show(edit draft) },
     )
   })
 
@@ -54,11 +51,7 @@ fn open(options: Options) -> App {
   if not options.week { return App.new(seed, pace) }
 
   fresh = Week.new(seed, pace)
-  if options.save is some(file) and save.load(file.path()) is some(saved) {
-    App.of_save(saved, fresh)
-  } else {
-    App.of_week(fresh)
-  }
+  if options.save is some(file) { App.of_file(file.path(), fresh) } else { App.of_week(fresh) }
 }
 
 fn main() -> u8 {
@@ -67,7 +60,7 @@ fn main() -> u8 {
     return io.report(1, "nothing-missing-here: can't load the save: {e}")
   }
 
-  ending = run_on_screen(edit app, options.save?.path()) catch e {
+  ending = run_on_screen(edit app) catch e {
     return io.report(1, "nothing-missing-here: can't use the terminal: {e}")
   }
 

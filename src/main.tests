@@ -4,6 +4,7 @@ import sockets { FakeSignals }
 import system { FakeDisk, FakeEnv, FakeLog, FakeStdin, FakeStdout }
 import unix { FakeTerminal }
 import ./records { Records }
+import ./save
 import ./week { week_of }
 
 with Env = FakeEnv.new(),
@@ -102,8 +103,8 @@ test "a seed that isn't a day's number is refused" {
 }
 
 fn save_a_monday() {
-  var own = List<Week>()
-  _ = save.store("week.sav", save.Save { week: week_of([18]), records: Records.new() }, edit own)
+  var file = save.open("week.sav").0, records = Records.new()
+  file.save(week_of([18]), edit records)
 }
 
 test "--save needs --week" {

@@ -1,4 +1,5 @@
-// The save file, which holds one week and the best weeks, as JSON.
+// The save file, which holds one week and the best weeks, as JSON. This module loads it, saves to
+// it and words what goes wrong.
 import io
 import json { Json }
 import ./day { Day }
@@ -17,6 +18,19 @@ pub Impossible is Shown {
   fn text(self) -> LogLine { "the file isn't a possible save" }
 }
 
+data AnotherGamesWeek {}
+
+// A save that failed, with the reason in the screen's words.
+pub data Unsaved { reason: Text }
+
+// The file as one game knows it. Other games may save to it too.
+pub type SaveFile {
+  path: Path,
+  // The only unfinished weeks that this game may replace: the one that it loaded or last saved, and
+  // each that it has failed to save since, as a save that fails may still have reached the file.
+  weeks_maybe_saved: List<Week> = [],
+}
+
 // Three weeks take under 8 KB, so a file that's larger than this needn't be read to be refused.
 const max_bytes = 1 << 20
 
@@ -29,47 +43,73 @@ pub fn load(file: Path) -> Save? {
   parse(contents)
 }
 
-// What a save leaves in the file. If it's refused, the file keeps another game's week.
-pub data Stored { save: Save, is_refused: Bool }
+// Returns the file, and what it holds if it's there.
+pub fn open(path: Path) -> (SaveFile, Save?) {
+  saved = load(path) else return (SaveFile { path }, none)
+  (SaveFile { path, weeks_maybe_saved: [saved.week] }, saved)
+}
 
-// Another game may have saved since this one began. `own` has the week that this one loaded or last
-// saved, which is the only unfinished week that it may replace. A save that fails may still have
-// reached the file, so `own` has the weeks of those too, until one works.
-pub fn store(file: Path, ours: Save, edit own: List<Week>) -> Stored {
-  // Nothing is written unless `merge` has run.
-  var stored = Stored { save: ours, is_refused: true }
-  io.update(file, max_bytes, max_wait, contents => {
-    stored = merge(if contents is some(saved) { parse(saved) } else { none }, ours, own)
-    json.encode(stored.save).into_bytes()
+// Saves the week, and leaves both the file and `records` with the best weeks of the two. The best
+// weeks are shared even if it fails because the file has another game's week.
+pub fn SaveFile.save(edit self, week: Week, edit records: Records) {
+  // It's a cleanup so that a signal doesn't cost the day that has just been played.
+  as_cleanup(() => @store(week, edit records)) catch e {
+    fail Unsaved {
+      reason: match e {
+        io.Error(error) => "{error.reason}"
+        Impossible(impossible) => "{impossible}"
+        AnotherGamesWeek(_) => "the file has another game's week"
+      },
+    }
+  }
+}
+
+fn SaveFile.store(edit self, week: Week, edit records: Records) {
+  ours = Save { week, records }
+  var best = copy records, is_writing_our_week = false
+  io.update(@path, max_bytes, max_wait, contents => {
+    in_file = if contents is some(saved) { parse(saved) } else { none }
+    merged = merge(in_file, ours, @weeks_maybe_saved)
+    best = merged.records
+    is_writing_our_week = not is_another_games(in_file, @weeks_maybe_saved)
+    json.encode(merged).into_bytes()
   }) catch e {
-    if not stored.is_refused { own.push(ours.week) }
+    if is_writing_our_week { @weeks_maybe_saved.push(week) }
     fail e
   }
 
-  if not stored.is_refused { own = [ours.week] }
-  stored
+  records = best
+  if not is_writing_our_week { fail AnotherGamesWeek {} }
+  @weeks_maybe_saved = [week]
 }
 
-fn merge(in_file: Save?, ours: Save, own: [Week]) -> Stored {
+// Whether the file has an unfinished week that isn't one of this game's. It may be equal to the
+// week that's being saved, so the result of `merge` doesn't tell.
+fn is_another_games(in_file: Save?, own: [Week]) -> Bool {
+  claim result
+    == (in_file is some(theirs) and not theirs.week.is_over() and not own.has(theirs.week))
+
+  week = in_file?.week else return false
+  not week.is_over() and not own.has(week)
+}
+
+// What a save leaves in the file.
+fn merge(in_file: Save?, ours: Save, own: [Week]) -> Save {
   // Another game's unfinished week stays as it is, and any other week makes way.
   claim if in_file is some(theirs) and not theirs.week.is_over() and not own.has(theirs.week) {
-    result.is_refused and result.save.week == theirs.week
+    result.week == theirs.week
   } else {
-    not result.is_refused and result.save.week == ours.week
+    result.week == ours.week
   }
 
   // Either way, nobody's best week is lost, except to one that's at least as good.
-  claim holds_the_best_of(result.save.records, ours.records)
-  claim if in_file is some(theirs) { holds_the_best_of(result.save.records, theirs.records) }
+  claim holds_the_best_of(result.records, ours.records)
+  claim if in_file is some(theirs) { holds_the_best_of(result.records, theirs.records) }
 
-  theirs = in_file else return Stored { save: ours, is_refused: false }
+  theirs = in_file else return ours
   var records = theirs.records
   for best in best_weeks(ours.records) { records.consider(best) }
-  is_refused = not theirs.week.is_over() and not own.has(theirs.week)
-  Stored {
-    save: Save { week: if is_refused { theirs.week } else { ours.week }, records },
-    is_refused,
-  }
+  Save { week: if is_another_games(in_file, own) { theirs.week } else { ours.week }, records }
 }
 
 spec fn holds_the_best_of(kept: Records, earlier: Records) -> Bool {

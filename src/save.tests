@@ -15,10 +15,17 @@ fn save_of(week: Week) -> Save {
   Save { week, records }
 }
 
-// Saves as a game that has loaded or last saved `loaded`. Returns false if it's refused.
+// Saves as a game that has played only this week. Returns false if it's refused.
+fn SaveFile.store_week(edit self, week: Week) -> Bool {
+  var records = save_of(week).records
+  @store(week, edit records) catch AnotherGamesWeek(_) { return false }
+  true
+}
+
+// The same, as a game that has loaded or last saved `loaded`.
 fn store_week(week: Week, loaded: [Week] = []) -> Bool {
-  var own = copy loaded
-  not store("week.sav", save_of(week), edit own).is_refused
+  var file = SaveFile { path: "week.sav", weeks_maybe_saved: copy loaded }
+  file.store_week(week)
 }
 
 test "what's stored is loaded, and no file is no save" {
@@ -183,12 +190,12 @@ test "a game replaces an unfinished week only if it has just the number, pace an
 }
 
 test "wherever a save fails, the game doesn't take the file for another's, and the next catches up" {
-  var own = List<Week>()
-  _ = store("week.sav", save_of(week_of([20])), edit own)
+  var file = SaveFile { path: "week.sav" }
+  expect file.store_week(week_of([20]))
   for week in [week_of([20, 21]), week_of([20, 21, 22])] {
     call = each(0..=40)
     Disk.failing_calls = [call]
-    is_refused = (store("week.sav", save_of(week), edit own).is_refused) catch _ { false }
+    is_refused = (not file.store_week(week)) catch _ { false }
     expect not is_refused
 
     // A save has fewer calls than this, so each of them has had its turn to fail.
@@ -197,6 +204,6 @@ test "wherever a save fails, the game doesn't take the file for another's, and t
 
   Disk.failing_calls = []
   last = week_of([20, 21, 22, 40])
-  expect not store("week.sav", save_of(last), edit own).is_refused
-  expect load("week.sav") == save_of(last) and own == [last]
+  expect file.store_week(last)
+  expect load("week.sav") == save_of(last) and file.weeks_maybe_saved == [last]
 }

@@ -5,7 +5,7 @@ part of app
 import json
 
 // Reading an evening's save and pressing Enter leaves the game just as pressing N would have,
-// whichever week the options ask for. Only its note of what it has saved may differ.
+// whichever week the options ask for. Only what it knows of its file may differ.
 pub fn resuming_is_playing_on(edit app: App, week: Week, asked_for: Week) -> ProofOnly<Bool> {
   proved require app.screen is :evening(_) and app.week == week
   proved require not week.is_over() and not asked_for.is_over()
@@ -18,7 +18,7 @@ pub fn resuming_is_playing_on(edit app: App, week: Week, asked_for: Week) -> Pro
   var resumed = App.of_save(saved, asked_for)
   resumed.go_on()
   app.go_to_next()
-  proof_only(identical(App { ..resumed, own_weeks: app.own_weeks }, app))
+  proof_only(identical(App { ..resumed, save_file: app.save_file }, app))
 }
 
 // Two days on which she noticed the same things lead to the same morning, whatever was stolen.

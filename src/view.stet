@@ -1,12 +1,10 @@
 // What the screen shows, and what each key does.
-import io
 import extra/term_ui as ui
 import extra/tui { Frame, Key }
 import ./app { App }
 import ./day { Action }
 import ./evening
 import ./paint { fill, night, screen_columns, screen_rows }
-import ./save
 import ./scene
 import ./status
 import ./summary
@@ -32,7 +30,7 @@ table action_for(key: Key) -> Action? {
 }
 
 // This runs again after every key or timer, so the state changes only inside a handler.
-pub fn show(edit app: App, save_file: Path? = none) {
+pub fn show(edit app: App) {
   offer_quit(edit app)
 
   // The game stands still while it can't be shown whole.
@@ -48,7 +46,7 @@ pub fn show(edit app: App, save_file: Path? = none) {
     if ui.is_pressed(:enter) { app.go_on() }
     match app.screen {
       :title => {}
-      :market => play(edit app, save_file)
+      :market => play(edit app)
       :evening(_) => browse(edit app)
       :summary => offer_next(edit app)
     }
@@ -76,7 +74,7 @@ fn offer_quit(edit app: App) {
   })
 }
 
-fn play(edit app: App, save_file: Path?) {
+fn play(edit app: App) {
   if app.today.phase is :watching(_) {
     if ui.is_pressed(:left) { app.move_in_findings(-1) }
     if ui.is_pressed(:right) { app.move_in_findings(1) }
@@ -92,23 +90,8 @@ fn play(edit app: App, save_file: Path?) {
 
   if ui.every("clock", tick) {
     app.pass_time(tick)
-    if app.today.is_over() and save_file is some(file) { save_week(edit app, file) }
+    if app.today.is_over() { app.save_week() }
   }
-}
-
-// It's a cleanup so that a signal doesn't cost the day that has just been played.
-fn save_week(edit app: App, file: Path) {
-  week = app.week else panic("only a week is saved")
-  ours = save.Save { week, records: app.records }
-  stored = as_cleanup(() => save.store(file, ours, edit app.own_weeks)) catch e {
-    return app.note_unsaved(match e {
-      io.Error(error) => "{error.reason}"
-      save.Impossible(impossible) => "{impossible}"
-    })
-  }
-
-  app.note_records(stored.save.records)
-  if stored.is_refused { app.note_unsaved("the file has another game's week") }
 }
 
 fn browse(edit app: App) {

@@ -20,11 +20,11 @@ pub const pluck_every_bunch = "{down}{left}ad{left}ad {down}{right}ad{right}ad "
 // On this day the upper shelf is 3, 3, 3 and 2 high, and the first customer is at the top left.
 pub const seed = 23
 
-pub data Player { app: App, session: ui.Session, save_file: Path? = none }
+pub data Player { app: App, session: ui.Session }
 
 // A player who has read the title screen.
-pub fn Player.new(app: App, save_file: Path? = none) -> Player {
-  var player = Player { app, session: ui.Session.new((80, 24)), save_file }
+pub fn Player.new(app: App) -> Player {
+  var player = Player { app, session: ui.Session.new((80, 24)) }
   expect player.screen().contains("You are a monkey.")
   player.press("\r")
   player
@@ -39,14 +39,10 @@ pub fn raiding() -> Player {
 }
 
 // A player on the next morning of a week.
-pub fn playing(week: Week, save_file: Path? = none) -> Player {
-  Player.new(App.of_week(week), save_file)
-}
+pub fn playing(week: Week) -> Player { Player.new(App.of_week(week)) }
 
 pub fn Player.frame(edit self) -> Frame {
-  @session.render((edit provider) => with ui.View = edit provider {
-    view.show(edit @app, @save_file)
-  })
+  @session.render((edit provider) => with ui.View = edit provider { view.show(edit @app) })
 }
 
 pub fn Player.screen(edit self) -> Text { @frame().text() }

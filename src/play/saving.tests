@@ -6,15 +6,21 @@ import /src/day { Day }
 import /src/records { Records }
 import /src/save { Save }
 import /src/week { Week, week_of }
-import ./player { Player, down, playing }
+import ./player { Player, down }
 
 with Fs, Disk, FileInfo, FileControl = FakeDisk.new(), Log = FakeLog.new()
 
 fn saved_in(file: Path) -> Save { save.load(file) else panic("nothing was saved") }
 
+// A player who runs the game with `--save`, and asks for the week `fresh`.
+fn saving_to(file: Path, fresh: Week = week_of([])) -> Player {
+  Player.new(App.of_file(file, fresh))
+}
+
 // A player who runs the game again, and asks for another week at another pace.
 fn resuming(file: Path) -> Player {
-  Player.new(App.of_save(saved_in(file), Week.new(7, :relaxed)), file)
+  expect io.exists(file)
+  saving_to(file, Week.new(7, :relaxed))
 }
 
 const another_games_week = "The week wasn't saved: the file has another game's week."
@@ -26,10 +32,8 @@ fn saved_hauls(file: Path) -> List<Int> {
 // One of the games that share a file, and the week that it loaded or last saved.
 type Sharer { player: Player, own: Week? }
 
-// Starts a game as main does.
-fn sharing(file: Path, fresh: Week) -> Sharer {
-  saved = save.load(file) else return Sharer { player: playing(fresh, file), own: none }
-  Sharer { player: Player.new(App.of_save(saved, fresh), file), own: saved.week }
+fn Sharer.new(file: Path, fresh: Week) -> Sharer {
+  Sharer { player: saving_to(file, fresh), own: save.load(file)?.week }
 }
 
 // A game finishes a day with a haul, or quits and is started again with other options.
@@ -38,7 +42,7 @@ type Game = Int where 0 <= it < 3
 type Deed = starve | eat | feast | restart(is_relaxed: Bool)
 
 test "a week resumes on the morning after its last finished day" {
-  var first = playing(week_of([]), "week.sav")
+  var first = saving_to("week.sav")
   first.press("\r")
   first.stash(36)
   expect not io.exists("week.sav")
@@ -63,7 +67,7 @@ test "a week resumes on the morning after its last finished day" {
 }
 
 test "a save that fails is on the screen, play goes on, and the next save catches up" {
-  var player = playing(week_of([]), "saves/week.sav")
+  var player = saving_to("saves/week.sav")
   player.press("\r")
   player.stash(36)
   player.press("\x1b")
@@ -87,7 +91,7 @@ test "a save that fails is on the screen, play goes on, and the next save catche
 }
 
 test "a file that's spoiled during play is left as it is, and each screen says so" {
-  var player = playing(week_of([]), "week.sav")
+  var player = saving_to("week.sav")
   io.save("week.sav", "hello")
   player.press("\r{down}")
   player.finish_raid()
@@ -103,7 +107,7 @@ test "a file that's spoiled during play is left as it is, and each screen says s
 }
 
 test "of two games that play alike, only the first is saved" {
-  var first = playing(week_of([]), "week.sav"), second = playing(week_of([]), "week.sav")
+  var first = saving_to("week.sav"), second = saving_to("week.sav")
   first.bring_home(18)
   second.bring_home(18)
   expect not first.screen().contains("saved") and second.screen().contains(another_games_week)
@@ -111,8 +115,8 @@ test "of two games that play alike, only the first is saved" {
 }
 
 test "a second game leaves the first one's unfinished week in the file, and adds its own best" {
-  var first = playing(Week.new(23, :brisk), "week.sav")
-  var second = playing(Week.new(5, :relaxed), "week.sav")
+  var first = saving_to("week.sav", Week.new(23, :brisk))
+  var second = saving_to("week.sav", Week.new(5, :relaxed))
   first.bring_home(18)
   second.press("\r{down}")
   second.finish_raid()
@@ -129,7 +133,7 @@ test "a second game leaves the first one's unfinished week in the file, and adds
 }
 
 test "of two games that resume one week, the first to save keeps the file until its week is over" {
-  var monday = playing(week_of([]), "week.sav")
+  var monday = saving_to("week.sav")
   monday.bring_home(18)
   var first = resuming("week.sav"), second = resuming("week.sav")
   first.bring_home(20)
@@ -150,7 +154,7 @@ test "however three games take turns at one file, each replaces only its own wee
   turns: [Turn; 16],
 ) {
   file: Path = "week.sav"
-  var games = List.filled_by(3, at => sharing(file, week_of([], u32(23 + at / 2))))
+  var games = List.filled_by(3, at => Sharer.new(file, week_of([], u32(23 + at / 2))))
   var best = Records.new()
   for turn in turns {
     edit game = games[turn.game]
@@ -159,7 +163,7 @@ test "however three games take turns at one file, each replaces only its own wee
       :eat => 20
       :feast => 30
       :restart(is_relaxed) => {
-        game = sharing(file, week_of([], 23, if is_relaxed { :relaxed } else { :brisk }))
+        game = Sharer.new(file, week_of([], 23, if is_relaxed { :relaxed } else { :brisk }))
         continue
       }
     }
