@@ -47,7 +47,7 @@ fn quiet_theft(today: Day, id: PileId) -> Errand? {
   far = near.opposite()
   spot = Spot.of(id)
   is_inner = depth_of(id, corner_of(id).side) == 1
-  if is_inner and pile.loose > 1 and pile.height() == remembered.height {
+  if is_inner and pile.loose > 1 and pile.height() == remembered.height.count {
     if today.stall.limes_in_hand == 0 { return Errand { spot: crate, trick: :lime } }
     return Errand { spot, trick: :take_from(:heap) }
   }

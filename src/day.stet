@@ -4,9 +4,10 @@ part two_stalls
 import random { Rng }
 import ./customers { Customer }
 import ./layout { PileId, pile_count }
+import ./memory { Memory }
 import ./monkey { Direction, Spot, Trick, is_in_sight, is_restoring, scales }
 import ./pile { Count, Pile, Piles, bananas_on }
-import ./seller { Memory, Sale, Seller, Wariness, draw_lot, is_right_sale }
+import ./seller { Sale, Seller, Wariness, draw_lot, is_right_sale }
 import ./sight { Belief, Feature, look_alike, remembered_after_look, true_count, visibly_differs }
 import ./stall { Stall }
 
@@ -131,7 +132,7 @@ pub type Day {
       every id: PileId {
         (then, now) = ((old @as_last_judged)[id].height(), @stall.piles[id].height())
         if verdict.noticed.has(Feature { pile: id, aspect: :height }) {
-          if now < verdict.expected.piles[id].height { now < then } else { now > then }
+          if now < verdict.expected.piles[id].height.count { now < then } else { now > then }
         }
       }
     }
@@ -397,7 +398,7 @@ spec fn judged_at_look(earlier: [Pile], piles: Piles, expected: Memory, her: Sel
   require earlier.size == pile_count
 
   List.filled_by(pile_count, id => {
-    has_changed_her_mind = her.memory.piles[id].height != expected.piles[id].height
+    has_changed_her_mind = her.memory.piles[id].height.count != expected.piles[id].height.count
     is_judged = sight.has_line_of_sight(piles, her.corner, id) or has_changed_her_mind
     if is_judged { piles[id] } else { earlier[id] }
   })

@@ -4,9 +4,9 @@ import ./customers { Customer }
 import ./day { Day, Snapshot }
 import ./fruit { Portrait }
 import ./layout { pile_count, piles_per_shelf }
+import ./memory { Memory }
 import ./paint { centered, chalk, faint, green, ink, night, red, wood, yellow }
 import ./pile { bananas_on }
-import ./seller { Memory }
 import ./sight { Aspect, Feature }
 import ./status
 

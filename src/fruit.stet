@@ -1,9 +1,9 @@
 // Draws a pile, with outlines of the bananas that the seller remembers and that aren't there.
 import extra/tui { Color, Frame }
 import ./layout { Side }
+import ./memory { Impression }
 import ./paint { alarm, centered, faint, green, ink, ochre, wood, yellow }
 import ./pile { Pile, max_count }
-import ./seller { Impression }
 import ./sight { Aspect }
 
 // Piles are small in the evening, when two stalls have to fit side by side.

@@ -1,6 +1,6 @@
 import ./screen { text_on_red }
 
-const untouched = Impression { height: 3, left: 3, right: 3, limes: 0 }
+const untouched = Impression.of(Pile.full(3))
 
 fn drawn(pile: Pile, scale: Scale, marked: List<Aspect> = []) -> Frame {
   var frame = Frame.new((13, 5))

@@ -1,8 +1,9 @@
 // Where the monkey can stand, and what each of its tricks does to the stall.
 import ./layout { Corner, PileId, Shelf }
-import ./pile { Part, Pile, Piles }
-import ./seller { Impression, Seller }
-import ./sight { Feature, has_line_of_sight, is_in_view }
+import ./memory { Impression }
+import ./pile { Count, Part, Pile, Piles }
+import ./seller { Seller }
+import ./sight { Aspect, Feature, has_line_of_sight, is_in_view }
 import ./stall { Refusal, Stall }
 
 // Each shelf has two piles, then the scales or the crate of limes, and then two more piles.
@@ -86,23 +87,22 @@ fn put_back(id: PileId, seller: Seller, edit stall: Stall) {
   }
 
   pile = stall.piles[id]
-  remembered = seller.memory.piles[id]
-  near = seller.corner.side
-  if is_short(seller, stall.piles, Feature { pile: id, aspect: :bunch(near) }) {
+  (near, far) = (seller.corner.side, seller.corner.side.opposite())
+  if pile.bananas_in(:bunch(near)) < expected(seller, id, :bunch(near)) {
     stall.put_back(id, :bunch(near))
-  } else if is_short(seller, stall.piles, Feature { pile: id, aspect: :height }) {
+  } else if pile.height() < expected(seller, id, :height) {
     stall.put_back(id, :heap)
-  } else if pile.loose < remembered.height - remembered.limes {
+  } else if pile.loose < expected(seller, id, :height) - expected(seller, id, :limes) {
     stall.replace_lime(id)
-  } else if is_short(seller, stall.piles, Feature { pile: id, aspect: :bunch(near.opposite()) }) {
-    stall.put_back(id, :bunch(near.opposite()))
+  } else if pile.bananas_in(:bunch(far)) < expected(seller, id, :bunch(far)) {
+    stall.put_back(id, :bunch(far))
   } else {
     fail Refusal.nothing_missing
   }
 }
 
-fn is_short(seller: Seller, piles: Piles, feature: Feature) -> Bool {
-  sight.actual(piles, feature) < seller.memory.recall(feature)
+fn expected(seller: Seller, id: PileId, aspect: Aspect) -> Count {
+  seller.memory.recall(Feature { pile: id, aspect })
 }
 
 // The pile gains one banana. That doesn't make its bunch fuller or its heap taller than she
@@ -111,6 +111,6 @@ pub spec fn is_restoring(before: Pile, after: Pile, remembered: Impression) -> B
   after.bananas() == before.bananas() + 1
     and after.left <= max(before.left, remembered.left)
     and after.right <= max(before.right, remembered.right)
-    and after.height() <= max(before.height(), remembered.height)
-    and (after.limes == before.limes or after.loose <= remembered.height - remembered.limes)
+    and after.height() <= max(before.height(), remembered.height.count)
+    and (after.limes == before.limes or after.loose <= remembered.height.count - remembered.limes)
 }

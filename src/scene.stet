@@ -3,11 +3,11 @@ import extra/tui { Color, Frame }
 import ./day { Day, Finding }
 import ./fruit { Portrait, top_row }
 import ./layout { Corner, PileId, Shelf, Side, pile_count }
+import ./memory { Memory }
 import ./monkey { Spot, crate, scales }
 import ./paint {
   alarm, centered, chalk, faint, fill, fur, green, ink, lit, night, red, wood, yellow,
 }
-import ./seller { Memory }
 import ./sight { Feature, is_in_view, shows_change, visibly_differs }
 import ./stall { Stall }
 import ./words

@@ -174,7 +174,7 @@ fn true_words(today: Day, id: PileId) -> Text {
   }
 
   if is_in_view(piles, today.seller.corner, id) { return "" }
-  has_sunk = piles[id].height() < memory.piles[id].height
+  has_sunk = piles[id].height() < memory.piles[id].height.count
   if has_sunk and here.is_empty() { "sunk, unseen" } else { "out of sight" }
 }
 

@@ -1,90 +1,12 @@
 // The seller: where she stands, what she remembers, and which corners she distrusts.
 import random { Rng }
 import ./customers { Customer }
-import ./layout { Corner, PileId, corner_of, pile_at, pile_count, piles_per_shelf }
-import ./pile { Count, Pile, Piles }
-import ./sight { Belief, Feature, all_features, is_in_view, is_visible, shows_change, sighting }
+import ./layout { Corner, PileId, corner_of, pile_at, piles_per_shelf }
+import ./memory { Memory }
+import ./pile { Piles }
+import ./sight { Feature, all_features, is_in_view, is_visible, shows_change }
 import ./sight { has_line_of_sight, remembered_after_look, true_count, visibly_differs }
 import ./stall { Stall }
-
-// How she remembers one pile. Each number is as she last saw it, from wherever she then stood,
-// unless she has had to guess the height.
-pub data Impression {
-  height: Count,
-  left: Count,
-  right: Count,
-  limes: Count,
-  is_height_a_guess: Bool = false,
-}
-
-fn impression_of(pile: Pile) -> Impression {
-  Impression { height: pile.height(), left: pile.left, right: pile.right, limes: pile.limes }
-}
-
-pub type Memory { pub readonly piles: [Impression; pile_count] }
-
-pub fn Memory.of(piles: Piles) -> Memory {
-  claim every feature: Feature {
-    result.belief(feature) == Belief { count: true_count(piles, feature) }
-  }
-
-  var impressions = [impression_of(piles[0]); pile_count]
-  for id in 1..pile_count { impressions[id] = impression_of(piles[id]) }
-
-  Memory { piles: impressions }
-}
-
-pub fn Memory.recall(self, feature: Feature) -> Count {
-  impression = @piles[feature.pile]
-  match feature.aspect {
-    :height => impression.height
-    :bunch(:left) => impression.left
-    :bunch(:right) => impression.right
-    :limes => impression.limes
-  }
-}
-
-pub fn Memory.belief(self, feature: Feature) -> Belief {
-  is_guess = feature.aspect is :height and @piles[feature.pile].is_height_a_guess
-  Belief { count: @recall(feature), is_guess }
-}
-
-fn Memory.note(edit self, feature: Feature, count: Count) {
-  edit impression = @piles[feature.pile]
-  match feature.aspect {
-    :height => (impression.height, impression.is_height_a_guess) = (count, false)
-    :bunch(:left) => impression.left = count
-    :bunch(:right) => impression.right = count
-    :limes => impression.limes = count
-  }
-}
-
-// Takes in what she sees of a feature. She guesses that a pile which has sunk out of sight is only
-// just out of sight.
-fn Memory.revise(edit self, piles: Piles, corner: Corner, feature: Feature) {
-  claim @belief(feature)
-    == remembered_after_look(piles, corner, feature, (old self).belief(feature))
-
-  claim every other: Feature {
-    other == feature or @belief(other) == (old self).belief(other)
-  }
-
-  match sighting(piles, corner, feature) {
-    :unseen => {}
-    :exactly(count) => @note(feature, count)
-    :lower_than(limit) => {
-      edit impression = @piles[feature.pile]
-      if impression.height >= limit {
-        (impression.height, impression.is_height_a_guess) = (limit - 1, true)
-      }
-    }
-  }
-}
-
-// How many bananas she believes are on the stall.
-pub fn Memory.bananas(self) -> Int {
-  @piles.sum(pile => pile.left + pile.right + max(pile.height - pile.limes, 0))
-}
 
 // Which of the day's doubts gives the monkey away.
 pub type Patience = Int where 3 <= it <= 5
@@ -275,7 +197,7 @@ pub fn Seller.sell(edit self, customer: Customer, edit stall: Stall) -> Sale? {
   showing = stall.piles[pile].bananas_in(:bunch(side))
   count = min(wanted, showing)
   stall.sell(pile, side, count)
-  @memory.note(Feature { pile, aspect: :bunch(side) }, showing - count)
+  @memory.note(Feature { pile, aspect: :bunch(side) }, :exactly(showing - count))
   Sale { pile, count }
 }
 

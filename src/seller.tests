@@ -1,3 +1,4 @@
+import ./pile { Count, Pile }
 import ./words
 
 fn morning() -> Stall { Stall.new([Pile.full(3); 8]) }
@@ -28,7 +29,7 @@ test "she takes a pile that has sunk out of sight to be one layer too low to see
   var stall = morning(), seller = standing_at(:upper_left)
   for _ in 0..each(1, 2, 3) { stall.steal(1, :heap) }
   _ = seller.look(stall.piles)
-  expect seller.memory.piles[1].height == 2
+  expect seller.memory.piles[1].height.count == 2
 }
 
 test "seeing how far a pile sank only corrects her guess, and after that any change counts" {
@@ -38,7 +39,7 @@ test "seeing how far a pile sank only corrects her guess, and after that any cha
   _ = seller.look(stall.piles)
   seller.corner = :upper_right
   _ = seller.look(stall.piles)
-  expect seller.doubts.size == 1 and seller.memory.piles[3].height == 3 - scoops
+  expect seller.doubts.size == 1 and seller.memory.piles[3].height.count == 3 - scoops
 
   var piles = copy stall.piles
   piles[3].loose = each(0..=3)
@@ -88,7 +89,7 @@ test "she says that a pile has sunk or grown only if it has, since she last saw 
     }
 
     for id, pile in piles {
-      has_changed_her_mind = seller.memory.piles[id].height != expected.piles[id].height
+      has_changed_her_mind = seller.memory.piles[id].height.count != expected.piles[id].height.count
       if is_in_view(piles, visit.corner, id) or has_changed_her_mind { then[id] = pile.height() }
     }
   }
@@ -102,10 +103,6 @@ test "she sells from the nearest bunch, then the next, and remembers doing so" {
 
   expect seller.sell(:poet, edit stall) is none
   expect stall.sold == 6 and seller.look(stall.piles) == [] and seller.memory.bananas() == 66
-}
-
-test "she doesn't take a lime that she has seen for a banana" {
-  expect Memory.of([Pile { left: 3, right: 1, loose: 1, limes: 2 }; 8]).bananas() == 40
 }
 
 test "a sale doesn't show her the far side of the bunch" {

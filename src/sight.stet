@@ -90,6 +90,15 @@ fn Sighting.contradicts(self, remembered: Belief) -> Bool {
   }
 }
 
+// She guesses that a pile which has sunk out of sight is only just out of sight.
+pub fn Belief.after(self, seen: Sighting) -> Belief {
+  match seen {
+    :exactly(count) => Belief { count }
+    :lower_than(limit) if @count >= limit => Belief { count: limit - 1, is_guess: true }
+    :lower_than(_) | :unseen => self
+  }
+}
+
 // Whether a look from this corner shows that a feature isn't as she remembers it.
 pub fn shows_change(piles: Piles, corner: Corner, feature: Feature, remembered: Belief) -> Bool {
   claim result == visibly_differs(piles, corner, feature, remembered)

@@ -1,10 +1,10 @@
 // The first screen, which says how to play.
 import extra/tui { Color, Frame }
 import ./fruit { Portrait }
+import ./memory { Impression }
 import ./paint { centered, chalk, faint, green, ink, night, wood, yellow }
 import ./pile { Pile }
 import ./records { Records }
-import ./seller { Impression }
 import ./status
 import ./summary
 import ./week { Week, Weekday }
@@ -97,7 +97,7 @@ fn draw_opening(edit frame: Frame, name_row: Int, introduction_row: Int, floor: 
   draw_lines(edit frame, introduction_row, introduction, chalk)
   for at, lesson in lessons {
     middle = 14 + 26 * at
-    remembered = Impression { height: 3, left: 3, right: 3, limes: 0 }
+    remembered = Impression.of(Pile.full(3))
     Portrait { pile: lesson.pile, remembered, scale: :large, background: night }.draw(
       edit frame,
       middle,

@@ -1,7 +1,8 @@
 // How the game puts a difference into words.
 import ./layout { PileId, corner_of, depth_of }
+import ./memory { Memory }
 import ./pile { Piles }
-import ./seller { Memory, Sale }
+import ./seller { Sale }
 import ./sight { Feature, actual }
 
 pub type Change = gap | extra | sunk | grown | limes | fewer_limes
