@@ -1,5 +1,5 @@
 // The end of the day: the haul, and the stall before and after.
-import extra/tui { Color, Frame }
+import extra/tui { Frame }
 import ./customers { Customer }
 import ./day { Day, Snapshot }
 import ./fruit { Portrait }
@@ -8,7 +8,7 @@ import ./memory { Memory }
 import ./paint { centered, chalk, faint, green, ink, night, red, wood, yellow }
 import ./pile { bananas_on }
 import ./sight { Aspect, Feature }
-import ./status
+import ./widgets { draw_keys, draw_pointer, draw_stripes }
 
 const picture_width = 36
 const before_left = 2
@@ -52,7 +52,7 @@ pub fn draw(edit frame: Frame, today: Day, page: Size, name: Str, next: Str) {
   stall = today.stall
   sums = "{bananas_on(stall.piles)} on the stall + {stall.sold} sold + {stall.stash} in the stash"
   centered(edit frame, 40, 22, "{sums} = {stall.total}. Nothing missing here.", ink(faint))
-  status.draw_keys(edit frame, 23, [("← →", "through the day"), ("N", next), ("Esc", "quit")])
+  draw_keys(edit frame, 23, [("← →", "through the day"), ("N", next), ("Esc", "quit")])
 }
 
 fn draw_haul(edit frame: Frame, today: Day, name: Str) {
@@ -96,11 +96,7 @@ fn outcome(today: Day) -> Text {
 fn draw_picture(edit frame: Frame, left: Int, title: Str, snapshot: Snapshot, culprit: Feature?) {
   middle = left + picture_width / 2
   centered(edit frame, middle, 5, title, ink(chalk, bold: true))
-  for stripe in 0..9 {
-    color = if stripe % 2 == 0 { Color.numbered(160) } else { chalk }
-    frame.put(left + 4 * stripe, 6, "▀▀▀▀", ink(color))
-  }
-
+  draw_stripes(edit frame, left, 6, "▀▀▀▀")
   for id in 0..pile_count {
     floor = 12 + id / piles_per_shelf * 6
     column = left + 4 + id % piles_per_shelf * 9
@@ -122,7 +118,7 @@ fn draw_picture(edit frame: Frame, left: Int, title: Str, snapshot: Snapshot, cu
     if portrait.marked.is_empty() {
       centered(edit frame, column, floor, "▀".repeat(9), ink(wood))
     } else {
-      centered(edit frame, column, floor, "▲ THIS! ▲", ink(night, red, bold: true))
+      draw_pointer(edit frame, column, floor)
     }
   }
 

@@ -14,6 +14,7 @@ pub const yellow = Color.numbered(220)
 pub const ochre = Color.numbered(136)
 pub const green = Color.numbered(76)
 pub const red = Color.numbered(203)
+pub const awning_red = Color.numbered(160)
 pub const wood = Color.numbered(94)
 pub const fur = Color.numbered(215)
 

@@ -10,6 +10,7 @@ import ./paint {
 }
 import ./sight { Feature, is_in_view, shows_change, visibly_differs }
 import ./stall { Stall }
+import ./widgets { draw_pointer, draw_stripes }
 import ./words
 
 const scarf = Color.numbered(170)
@@ -82,16 +83,12 @@ fn point_at(edit frame: Frame, giveaway: Finding) {
     :difference(feature) => Spot.of(feature.pile)
   }
 
-  style = ink(night, red, bold: true)
-  centered(edit frame, middles[spot.column], floor_of(spot.shelf), "▲ THIS! ▲", style)
+  draw_pointer(edit frame, middles[spot.column], floor_of(spot.shelf))
 }
 
 fn draw_awning(edit frame: Frame) {
-  for stripe in 0..9 {
-    style = ink(if stripe % 2 == 0 { Color.numbered(160) } else { chalk })
-    frame.put(stall_left + 7 * stripe, 1, "███████", style)
-    frame.put(stall_left + 7 * stripe, 2, "▝▀▀▀▀▀▘", style)
-  }
+  draw_stripes(edit frame, stall_left, 1, "███████")
+  draw_stripes(edit frame, stall_left, 2, "▝▀▀▀▀▀▘")
 }
 
 fn draw_scales_and_crate(edit frame: Frame, stall: Stall) {

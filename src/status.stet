@@ -1,13 +1,12 @@
 // The lines around the stall: the count of bananas, the clock, the story so far and the keys.
-import extra/tui { Frame, Style }
+import extra/tui { Frame }
 import ./customers { Customer }
 import ./day { Day, Raid, Verdict }
-import ./paint {
-  alarm, chalk, faint, fill, green, ink, line, lit, night, red, screen_columns, yellow,
-}
+import ./paint { chalk, faint, fill, green, ink, line, lit, night, red, screen_columns, yellow }
 import ./pile { bananas_on }
 import ./scene { warning_time }
 import ./stall { Refusal }
+import ./widgets { draw_keys }
 import ./words
 
 // The clock's bar loses this many cells each second.
@@ -40,22 +39,6 @@ pub fn draw(edit frame: Frame, today: Day, refusal: Refusal?, finding: Size) {
 pub fn draw_question(edit frame: Frame) {
   fill(edit frame, 0, 22, screen_columns, 2, lit)
   frame.put(0, 23, " {question}".pad_end(screen_columns), ink(night, yellow, bold: true))
-}
-
-pub fn draw_save_failure(edit frame: Frame, row: Int, reason: Str) {
-  text = " The week wasn't saved: {reason}."
-  frame.put(0, row, text.pad_end(screen_columns), ink(chalk, alarm, bold: true))
-}
-
-pub fn draw_keys(edit frame: Frame, row: Int, keys: [(Str, Str)]) {
-  fill(edit frame, 0, row, screen_columns, 1, lit)
-  var pieces = List<(Text, Style)>()
-  for (key, meaning) in keys {
-    pieces.push((key, ink(yellow, lit, bold: true)))
-    pieces.push((" {meaning}   ", ink(chalk, lit)))
-  }
-
-  line(edit frame, 1, row, pieces)
 }
 
 fn draw_counts(edit frame: Frame, today: Day) {

@@ -3,8 +3,8 @@ import extra/tui { Frame, Style }
 import ./pace { Pace }
 import ./paint { centered, chalk, faint, green, ink, red, yellow }
 import ./records { Records }
-import ./status
 import ./week { Catch, Week, Weekday }
+import ./widgets { draw_keys }
 
 const columns = [12, 25, 33, 46]
 
@@ -41,7 +41,7 @@ pub fn draw(edit frame: Frame, week: Week, records: Records) {
   }
 
   centered(edit frame, 40, 18, best_in_words(records, week.pace), ink(chalk))
-  status.draw_keys(edit frame, 23, [("N", "next week"), ("Esc", "quit")])
+  draw_keys(edit frame, 23, [("N", "next week"), ("Esc", "quit")])
 }
 
 fn draw_row(edit frame: Frame, row: Int, cells: [Str; 4], style: Style) {

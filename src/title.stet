@@ -5,9 +5,9 @@ import ./memory { Impression }
 import ./paint { centered, chalk, faint, green, ink, night, wood, yellow }
 import ./pile { Pile }
 import ./records { Records }
-import ./status
 import ./summary
 import ./week { Week, Weekday }
+import ./widgets { draw_keys }
 
 const introduction = [
   "You are a monkey. Whenever a customer distracts the fruit seller, you have a",
@@ -68,7 +68,7 @@ pub fn draw(edit frame: Frame, week: Week?, records: Records) {
     frame.put(1, 22, "Run with --week to feed a troop for five days, and win or lose.", ink(green))
   }
 
-  status.draw_keys(edit frame, 23, [("Enter", "open the market"), ("Esc", "quit")])
+  draw_keys(edit frame, 23, [("Enter", "open the market"), ("Esc", "quit")])
 }
 
 // Only a saved week has finished days before the title screen.

@@ -10,6 +10,7 @@ import ./status
 import ./summary
 import ./title
 import ./troop
+import ./widgets
 
 pub const tick = 100ms
 const page_time = 400ms
@@ -131,7 +132,7 @@ fn screen(app: App) -> Frame {
   }
 
   if app.save_failure is some(reason) {
-    status.draw_save_failure(edit frame, if app.screen is :market { 22 } else { 0 }, reason)
+    widgets.draw_save_failure(edit frame, if app.screen is :market { 22 } else { 0 }, reason)
   }
 
   frame
