@@ -2,6 +2,7 @@
 import extra/tui { Frame }
 import ./customers { Customer }
 import ./day { Day, Raid, Verdict }
+import ./monkey { Spot }
 import ./paint { chalk, faint, fill, green, ink, line, lit, night, red, screen_columns, yellow }
 import ./pile { bananas_on }
 import ./scene { warning_time }
@@ -11,6 +12,9 @@ import ./words
 
 // The clock's bar loses this many cells each second.
 const cells_per_second = 6
+
+const warning_of_red = "She'll notice what's in red. Turn it, prop it or put something back."
+const way_down = "↓ drops onto the stall."
 
 pub const question = "Really quit? Y quits, and any other key plays on."
 
@@ -80,28 +84,31 @@ fn draw_raid(edit frame: Frame, today: Day, raid: Raid, refusal: Refusal?) {
 }
 
 fn advice(today: Day, raid: Raid) -> Text {
-  corner = today.seller.corner
   is_any_red = not today.seller.differences(today.stall.piles).is_empty()
-  if today.monkey is none and report_of_sale(raid) is some(report) {
-    // The longest report and this warning just fill the line.
-    "{report} {if is_any_red { "She'll notice what's red." } else { "↓ drops onto the stall." }}"
-  } else if is_any_red {
-    "She'll notice what's in red. Turn it, prop it or put something back."
-  } else if today.monkey is some(spot) {
-    if spot.is_exposed(today.stall.piles, corner) {
-      "The fruit looks right, but she'd see you from the {corner.title}."
-    } else {
-      "It all looks right from the {corner.title}."
-    }
-  } else {
-    "↓ drops onto the stall."
+  match today.monkey {
+    none => advice_under_awning(raid, is_any_red)
+    some(_) if is_any_red => warning_of_red
+    some(spot) => advice_on_keeping_still(today, spot)
   }
 }
 
-fn report_of_sale(raid: Raid) -> Text? {
-  if raid.customer is :chef { return "The chef bought {words.purchase(raid.sale)}." }
-  sale = try raid.sale
-  "She has sold one from {words.pile_name(sale.pile)}."
+fn advice_under_awning(raid: Raid, is_any_red: Bool) -> Text {
+  match words.report_of_sale(raid.customer, raid.sale) {
+    // The longest report and this shorter warning just fill the line.
+    some(report) if is_any_red => "{report} She'll notice what's red."
+    some(report) => "{report} {way_down}"
+    none if is_any_red => warning_of_red
+    none => way_down
+  }
+}
+
+fn advice_on_keeping_still(today: Day, spot: Spot) -> Text {
+  corner = today.seller.corner
+  if spot.is_exposed(today.stall.piles, corner) {
+    "The fruit looks right, but she'd see you from the {corner.title}."
+  } else {
+    "It all looks right from the {corner.title}."
+  }
 }
 
 fn draw_verdict(edit frame: Frame, today: Day, verdict: Verdict, finding: Size) {

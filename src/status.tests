@@ -120,6 +120,16 @@ test "any sale fits the screen beside the warning about the red" {
   expect frame.text().lines()[21].trim() == "{report} She'll notice what's red."
 }
 
+test "with no sale to report, the line has just the way down or the whole warning about the red" {
+  var today = Day.new(23)
+  today.call_customer()
+  raid = Raid { customer: :poet, time_left: 8s, sale: none }
+  expect advice(today, raid) == "↓ drops onto the stall."
+  for action in robber.robbery(today, 1) { today.act(action) }
+  expect advice(today, raid)
+    == "She'll notice what's in red. Turn it, prop it or put something back."
+}
+
 test "the clock shows the time that's left, and warns a monkey on the stall for the last 2 seconds" {
   // The postman comes first on this day, for 6 seconds.
   var today = Day.new(23)

@@ -1,10 +1,10 @@
 // The end of a week: won or lost, and how each day went.
 import extra/tui { Frame, Style }
-import ./pace { Pace }
 import ./paint { centered, chalk, faint, green, ink, red, yellow }
 import ./records { Records }
 import ./week { Catch, Week, Weekday }
 import ./widgets { draw_keys }
+import ./words
 
 const columns = [12, 25, 33, 46]
 
@@ -22,7 +22,7 @@ pub fn draw(edit frame: Frame, week: Week, records: Records) {
   }
 
   centered(edit frame, 40, 3, "Week {week.seed} is {verdict}", ink(color, bold: true))
-  centered(edit frame, 40, 5, score(week), ink(yellow, bold: true))
+  centered(edit frame, 40, 5, words.score(week), ink(yellow, bold: true))
   draw_row(edit frame, 8, ["", "Haul", "Eaten", ""], ink(faint))
   for at, weekday in Weekday.all {
     if week.days.get(at) is some(entry) {
@@ -40,20 +40,10 @@ pub fn draw(edit frame: Frame, week: Week, records: Records) {
     }
   }
 
-  centered(edit frame, 40, 18, best_in_words(records, week.pace), ink(chalk))
+  centered(edit frame, 40, 18, words.best_week(records, week.pace), ink(chalk))
   draw_keys(edit frame, 23, [("N", "next week"), ("Esc", "quit")])
 }
 
 fn draw_row(edit frame: Frame, row: Int, cells: [Str; 4], style: Style) {
   for at, cell in cells { frame.put(columns[at], row, cell, style) }
-}
-
-fn score(week: Week) -> Text {
-  suppers = week.full_suppers().with_noun("full supper", "full suppers")
-  "{suppers}, and a total haul of {week.total_haul()}"
-}
-
-pub fn best_in_words(records: Records, pace: Pace) -> Text {
-  best = records.best(pace) else return "No best week at the {pace.title} pace yet."
-  "Best {pace.title} week: {score(best)} (week {best.seed})."
 }

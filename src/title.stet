@@ -5,9 +5,9 @@ import ./memory { Impression }
 import ./paint { centered, chalk, faint, green, ink, night, wood, yellow }
 import ./pile { Pile }
 import ./records { Records }
-import ./summary
 import ./week { Week, Weekday }
 import ./widgets { draw_keys }
+import ./words
 
 const introduction = [
   "You are a monkey. Whenever a customer distracts the fruit seller, you have a",
@@ -59,7 +59,7 @@ pub fn draw(edit frame: Frame, week: Week?, records: Records) {
     frame.put(1, 17, first_keys, ink(yellow))
     frame.put(1, 19, heading(chosen), ink(green, bold: true))
     draw_lines(edit frame, 20, supper_rules, chalk)
-    frame.put(1, 22, summary.best_in_words(records, chosen.pace), ink(green))
+    frame.put(1, 22, words.best_week(records, chosen.pace), ink(green))
   } else {
     draw_opening(edit frame, name_row: 1, introduction_row: 3, floor: 11)
     draw_lines(edit frame, 16, rules, faint)

@@ -1,9 +1,14 @@
-// How the game puts a difference into words.
+// How the game puts its own things into words: a pile, a difference, a sale and a week's score. A
+// screen's headings and advice are with the code that draws it.
+import ./customers { Customer }
 import ./layout { PileId, corner_of, depth_of }
 import ./memory { Memory }
+import ./pace { Pace }
 import ./pile { Piles }
+import ./records { Records }
 import ./seller { Sale }
 import ./sight { Feature, actual }
+import ./week { Week }
 
 pub type Change = gap | extra | sunk | grown | limes | fewer_limes
 
@@ -31,11 +36,6 @@ pub fn pile_name(id: PileId) -> Text {
   "the {if depth_of(id, corner.side) == 0 { "outer" } else { "inner" }} {corner.title} pile"
 }
 
-pub fn purchase(sale: Sale?) -> Text {
-  bought = sale else return "nothing"
-  "{if bought.count == 1 { "one" } else { "two" }} from {pile_name(bought.pile)}"
-}
-
 pub fn describe(feature: Feature, piles: Piles, memory: Memory) -> Text {
   name = pile_name(feature.pile)
   now = actual(piles, feature)
@@ -47,4 +47,21 @@ pub fn describe(feature: Feature, piles: Piles, memory: Memory) -> Text {
     :limes => "there's green under {name}"
     :fewer_limes => "a lime has gone from under {name}"
   }
+}
+
+// Of the customers who buy nothing, only the chef is reported.
+pub fn report_of_sale(customer: Customer, sale: Sale?) -> Text? {
+  bought = sale else return if customer is :chef { "The chef bought nothing." } else { none }
+  deed = if customer is :chef { "The chef bought" } else { "She has sold" }
+  "{deed} {if bought.count == 1 { "one" } else { "two" }} from {pile_name(bought.pile)}."
+}
+
+pub fn score(week: Week) -> Text {
+  suppers = week.full_suppers().with_noun("full supper", "full suppers")
+  "{suppers}, and a total haul of {week.total_haul()}"
+}
+
+pub fn best_week(records: Records, pace: Pace) -> Text {
+  best = records.best(pace) else return "No best week at the {pace.title} pace yet."
+  "Best {pace.title} week: {score(best)} (week {best.seed})."
 }

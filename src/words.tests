@@ -17,6 +17,14 @@ test "each kind of difference has its words" {
   expect described(faked, full, :limes) == "a lime has gone from under {name}"
 }
 
+test "a sale has its words, and of the customers who buy nothing only the chef does" {
+  name = "the inner bottom right pile"
+  expect report_of_sale(:poet, Sale { pile: 6, count: 1 }) == "She has sold one from {name}."
+  expect report_of_sale(:chef, Sale { pile: 6, count: 2 }) == "The chef bought two from {name}."
+  expect report_of_sale(:chef, none) == "The chef bought nothing."
+  expect report_of_sale(:poet, none) is none
+}
+
 test pile_name {
   0 => "the outer top left pile"
   1 => "the inner top left pile"
