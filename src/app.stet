@@ -8,8 +8,8 @@ import ./save { Save, SaveFile }
 import ./stall { Refusal }
 import ./week { Outcome, Week, Weekday }
 
-// The evening shows one page of the day's album. The summary is of a week.
-pub type Screen = title | market | evening(page: Size) | summary
+// The evening shows one page of the day's album.
+pub type Screen = title | market | evening(page: Size) | summary(Week)
 
 pub type App {
   pub readonly pace: Pace,
@@ -36,8 +36,8 @@ pub type App {
   // The evening comes only once the day is over, and always has a page to show.
   claim if @screen is :evening(page) { @today.is_over() and page < @today.album.size }
 
-  // The summary comes only once the week is over.
-  claim if @screen is :summary { @week is some(week) and week.is_over() }
+  // The summary is of the week that was played, and comes only once that's over.
+  claim if @screen is :summary(week) { @week == week and week.is_over() }
 
   // The pace lasts from one day to the next.
   claim every method { @pace == old @pace }
@@ -116,7 +116,7 @@ pub fn App.save_week(edit self) {
 // The week, if there is one, and which of its days is on the screen.
 pub fn App.day_of_week(self) -> (Week, Weekday)? {
   week = try @week
-  (week, Weekday.all[if @today.is_over() { week.days.size - 1 } else { week.days.size }])
+  (week, if @today.is_over() { week.latest_weekday() } else { week.coming_weekday() })
 }
 
 pub fn App.act(edit self, action: Action) {
@@ -152,7 +152,7 @@ pub fn App.go_on(edit self) {
     :title => @screen = :market
     :market if @today.is_over() => (@screen, @is_replaying) = (:evening(0), true)
     :market => @today.call_customer()
-    :evening(_) | :summary => {}
+    :evening(_) | :summary(_) => {}
   }
 }
 
@@ -182,7 +182,7 @@ pub fn App.replay_next_page(edit self) { @is_replaying = @move_in_album(1) }
 
 // What N does, in the evening and at the summary. Day 0 follows the last day that has a number.
 pub fn App.go_to_next(edit self) {
-  require @screen is :evening(_) | :summary
+  require @screen is :evening(_) | :summary(_)
   claim if (old @week) is none {
     @week is none and @seed == old @seed +% 1 and identical(@today, Day.new(@seed))
   }
@@ -191,20 +191,20 @@ pub fn App.go_to_next(edit self) {
   claim if (old @week) is some(before) {
     @week is some(week)
       and week
-        == (if (old @screen) is :summary {
+        == (if (old @screen) is :summary(_) {
           Week.new(before.seed +% 5, before.pace)
         } else {
           before
         })
-      and if week.is_over() { @screen is :summary } else { identical(@today, week.morning()) }
+      and if week.is_over() { @screen is :summary(_) } else { identical(@today, week.morning()) }
   }
 
   next = match @week {
     none => App.new(@seed +% 1, @pace)
     some(week) if not week.is_over() => App.of_week(week, @records)
-    some(week) if @screen is :summary => App.of_week(week.next(), @records)
-    some(_) => {
-      @screen = :summary
+    some(week) if @screen is :summary(_) => App.of_week(week.next(), @records)
+    some(week) => {
+      @screen = :summary(week)
       return
     }
   }

@@ -1,4 +1,4 @@
-// The end of the day: the haul, and the stall before and after.
+// The end of the day: the haul, the stall before and after, and in a week the troop's supper.
 import extra/tui { Frame }
 import ./customers { Customer }
 import ./day { Day, Snapshot }
@@ -8,11 +8,20 @@ import ./memory { Memory }
 import ./paint { centered, chalk, faint, green, ink, night, red, wood, yellow }
 import ./pile { bananas_on }
 import ./sight { Aspect, Feature }
-import ./widgets { draw_keys, draw_pointer, draw_stripes }
+import ./week { Week }
+import ./widgets { draw_keys, draw_pointer, draw_save_failure, draw_stripes }
 
 const picture_width = 36
 const before_left = 2
 const after_left = 42
+
+// Where the words start, beside the large digits of the haul.
+const words_left = before_left + 11
+
+// These rows are a week's, and a single day leaves them blank.
+const save_failure_row = 0
+const meal_row = 4
+const larder_row = 21
 
 table rank(haul: Size) -> Str {
   0       => "Empty Paws"
@@ -36,10 +45,26 @@ table large_digit(digit: Char) -> [Str; 3] {
   else => ["▄▀▀▄", "▀▄▄█", " ▄▄▀"]
 }
 
-// `name` is what the day is called, and `next` is where N leads.
-pub fn draw(edit frame: Frame, today: Day, page: Size, name: Str, next: Str) {
+// `number` is the day's. In a week, the day is the last that's finished.
+pub fn draw(
+  edit frame: Frame,
+  today: Day,
+  page: Size,
+  number: u32,
+  in_week: Week? = none,
+  save_failure: Text? = none,
+) {
   require page < today.album.size
 
+  week = in_week else return draw_day(edit frame, today, page, "Day {number}", "next day")
+  next = if week.is_over() { "the week's summary" } else { "next morning" }
+  draw_day(edit frame, today, page, week.latest_weekday().title, next)
+  draw_supper(edit frame, week)
+  draw_save_failure(edit frame, save_failure_row, save_failure)
+}
+
+// `name` is what the day is called, and `next` is where N leads.
+fn draw_day(edit frame: Frame, today: Day, page: Size, name: Str, next: Str) {
   draw_haul(edit frame, today, name)
   morning = Snapshot { piles: today.morning, believed: Memory.of(today.morning) }
   draw_picture(edit frame, before_left, "BEFORE", morning, none)
@@ -63,15 +88,14 @@ fn draw_haul(edit frame: Frame, today: Day, name: Str) {
     column += 5
   }
 
-  left = before_left + 11
   frame.put(
-    left,
+    words_left,
     1,
     "{name}'s haul: {haul.with_noun("banana", "bananas")}",
     ink(yellow, bold: true),
   )
-  frame.put(left, 2, "Your title: {rank(haul)}", ink(chalk))
-  frame.put(left, 3, outcome(today), ink(if today.giveaway() is none { green } else { red }))
+  frame.put(words_left, 2, "Your title: {rank(haul)}", ink(chalk))
+  frame.put(words_left, 3, outcome(today), ink(if today.giveaway() is none { green } else { red }))
 }
 
 fn outcome(today: Day) -> Text {
@@ -91,6 +115,25 @@ fn outcome(today: Day) -> Text {
   doubts = today.seller.doubts.size
   if doubts == 0 { return "She never suspected a thing." }
   "She goes home with {doubts.with_noun("nagging doubt", "nagging doubts")}, and no proof."
+}
+
+fn draw_supper(edit frame: Frame, week: Week) {
+  weekday = week.latest_weekday()
+  entry = week.days[Int(weekday)]
+  ending = if week.is_lost() {
+    " The week is lost."
+  } else if week.is_over() {
+    " The week is won!"
+  } else {
+    ""
+  }
+
+  meal = "The troop eats {entry.eaten} of the {weekday.supper} that it needs.{ending}"
+  frame.put(words_left, meal_row, meal, ink(if week.is_lost() { red } else { green }))
+
+  food = "{week.larder_on(weekday)} in the larder + {entry.outcome.haul} hauled"
+  sum = "Supper: {food} - {entry.eaten} eaten = {entry.left} left."
+  centered(edit frame, 40, larder_row, sum, ink(chalk, bold: true))
 }
 
 fn draw_picture(edit frame: Frame, left: Int, title: Str, snapshot: Snapshot, culprit: Feature?) {

@@ -4,7 +4,7 @@ import ./screen { cells_on_red, numbers_in, pointers }
 
 fn frame_of(today: Day, page: Size) -> Frame {
   var frame = paint.blank_screen()
-  draw(edit frame, today, page, "Day 0", "next day")
+  draw(edit frame, today, page, number: 0)
   frame
 }
 

@@ -13,6 +13,9 @@ import ./words
 // The clock's bar loses this many cells each second.
 const cells_per_second = 6
 
+// The keys take this row and the next.
+pub const keys_row = 22
+
 const warning_of_red = "She'll notice what's in red. Turn it, prop it or put something back."
 const way_down = "↓ drops onto the stall."
 
@@ -25,13 +28,13 @@ pub fn draw(edit frame: Frame, today: Day, refusal: Refusal?, finding: Size) {
     :watching(verdict) => draw_verdict(edit frame, today, verdict, finding)
   }
 
-  draw_keys(edit frame, 22, [
+  draw_keys(edit frame, keys_row, [
     ("←↑↓→", "move"),
     ("A D", "pluck left, right"),
     ("S", "scoop under"),
     ("W", "turn the bunch"),
   ])
-  draw_keys(edit frame, 23, [
+  draw_keys(edit frame, keys_row + 1, [
     ("Space", "dive and stash"),
     ("E", "fetch or prop a lime"),
     ("R", "put back"),
@@ -41,8 +44,8 @@ pub fn draw(edit frame: Frame, today: Day, refusal: Refusal?, finding: Size) {
 
 // The question covers the keys, which only dismiss it.
 pub fn draw_question(edit frame: Frame) {
-  fill(edit frame, 0, 22, screen_columns, 2, lit)
-  frame.put(0, 23, " {question}".pad_end(screen_columns), ink(night, yellow, bold: true))
+  fill(edit frame, 0, keys_row, screen_columns, 2, lit)
+  frame.put(0, keys_row + 1, " {question}".pad_end(screen_columns), ink(night, yellow, bold: true))
 }
 
 fn draw_counts(edit frame: Frame, today: Day) {

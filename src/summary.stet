@@ -3,10 +3,11 @@ import extra/tui { Frame, Style }
 import ./paint { centered, chalk, faint, green, ink, red, yellow }
 import ./records { Records }
 import ./week { Catch, Week, Weekday }
-import ./widgets { draw_keys }
+import ./widgets { draw_keys, draw_save_failure }
 import ./words
 
 const columns = [12, 25, 33, 46]
+const save_failure_row = 0
 
 table catch_in_words(caught: Catch?) -> Str {
   none           => "Got away"
@@ -14,7 +15,8 @@ table catch_in_words(caught: Catch?) -> Str {
   some(:doubted) => "Caught by her doubts"
 }
 
-pub fn draw(edit frame: Frame, week: Week, records: Records) {
+pub fn draw(edit frame: Frame, week: Week, records: Records, save_failure: Text?) {
+  draw_save_failure(edit frame, save_failure_row, save_failure)
   (verdict, color) = if week.is_lost() {
     ("lost. The troop goes hungry.", red)
   } else {

@@ -5,7 +5,7 @@ import ./memory { Impression }
 import ./paint { centered, chalk, faint, green, ink, night, wood, yellow }
 import ./pile { Pile }
 import ./records { Records }
-import ./week { Week, Weekday }
+import ./week { Week }
 import ./widgets { draw_keys }
 import ./words
 
@@ -77,7 +77,7 @@ fn heading(week: Week) -> Text {
     return "Week {week.seed}, Monday to Friday, at the {week.pace.title} pace."
   }
 
-  weekday = Weekday.all[week.days.size]
+  weekday = week.coming_weekday()
   "Week {week.seed} resumes on {weekday.title}, with its own number and {week.pace.title} pace."
 }
 

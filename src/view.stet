@@ -4,13 +4,11 @@ import extra/tui { Frame, Key }
 import ./app { App }
 import ./day { Action }
 import ./evening
+import ./market
 import ./paint { fill, night, screen_columns, screen_rows }
-import ./scene
 import ./status
 import ./summary
 import ./title
-import ./troop
-import ./widgets
 
 pub const tick = 100ms
 const page_time = 400ms
@@ -49,7 +47,7 @@ pub fn show(edit app: App) {
       :title => {}
       :market => play(edit app)
       :evening(_) => browse(edit app)
-      :summary => offer_next(edit app)
+      :summary(_) => offer_next(edit app)
     }
 
     ui.canvas((edit frame) => {
@@ -110,29 +108,10 @@ fn screen(app: App) -> Frame {
   var frame = paint.blank_screen()
   match app.screen {
     :title => title.draw(edit frame, app.week, app.records)
-    :market => {
-      scene.draw(edit frame, app.today)
-      status.draw(edit frame, app.today, app.refusal, app.finding)
-      if app.is_asking { status.draw_question(edit frame) }
-      if app.day_of_week() is some((week, weekday)) {
-        troop.draw_sign(edit frame, week, weekday, app.today.stall.stash)
-      }
-    }
-    :evening(page) => if app.day_of_week() is some((week, weekday)) {
-      next = if week.is_over() { "the week's summary" } else { "next morning" }
-      evening.draw(edit frame, app.today, page, weekday.title, next)
-      troop.draw_supper(edit frame, week, weekday)
-    } else {
-      evening.draw(edit frame, app.today, page, "Day {app.seed}", "next day")
-    }
-    :summary => {
-      week = app.week else panic("only a week has a summary")
-      summary.draw(edit frame, week, app.records)
-    }
-  }
-
-  if app.save_failure is some(reason) {
-    widgets.draw_save_failure(edit frame, if app.screen is :market { 22 } else { 0 }, reason)
+    :market => market.draw(edit frame, app)
+    :evening(page) =>
+      evening.draw(edit frame, app.today, page, app.seed, app.week, app.save_failure)
+    :summary(week) => summary.draw(edit frame, week, app.records, app.save_failure)
   }
 
   frame

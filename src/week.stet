@@ -71,6 +71,20 @@ pub fn Week.new(seed: u32, pace: Pace) -> Week { Week { seed, pace, days: [] } }
 
 pub fn Week.next(self) -> Week { Week.new(@seed +% u32(Weekday.all.size), @pace) }
 
+// The first day that isn't finished.
+pub fn Week.coming_weekday(self) -> Weekday {
+  require @days.size < Weekday.all.size
+
+  Weekday.all[@days.size]
+}
+
+// The last day that's finished.
+pub fn Week.latest_weekday(self) -> Weekday {
+  require not @days.is_empty()
+
+  Weekday.all[@days.size - 1]
+}
+
 pub fn Week.larder(self) -> Size { larder_after(@days, @days.size) }
 
 // What the larder held that morning.
@@ -86,7 +100,7 @@ pub fn Week.total_haul(self) -> Int { @days.sum(entry => entry.outcome.haul) }
 pub fn Week.is_lost(self) -> Bool {
   claim result == any at in 0..@days.size { @days[at].eaten < 15 + 5 * at }
 
-  @days.last() is some(entry) and entry.eaten < Weekday.all[@days.size - 1].supper
+  @days.last() is some(entry) and entry.eaten < @latest_weekday().supper
 }
 
 pub fn Week.is_over(self) -> Bool {
@@ -119,7 +133,7 @@ pub fn Week.morning(self) -> Day {
   }
 
   yesterday: List<Corner> = if @days.last() is some(entry) { entry.outcome.doubts } else { [] }
-  Day.new(@day_number(), Wariness { patience: Weekday.all[@days.size].patience, yesterday })
+  Day.new(@day_number(), Wariness { patience: @coming_weekday().patience, yesterday })
 }
 
 // The day's haul goes into the larder, and the troop eats.
@@ -128,6 +142,6 @@ pub fn Week.finish_day(edit self, take outcome: Outcome) {
   claim @days.last() is some(entry) and entry.outcome == outcome and @days == old @days + [entry]
 
   food = @larder() + outcome.haul
-  eaten = min(food, Weekday.all[@days.size].supper)
+  eaten = min(food, @coming_weekday().supper)
   @days.push(Entry { outcome, eaten, left: food - eaten })
 }

@@ -16,7 +16,9 @@ pub fn draw_keys(edit frame: Frame, row: Int, keys: [(Str, Str)]) {
   line(edit frame, 1, row, pieces)
 }
 
-pub fn draw_save_failure(edit frame: Frame, row: Int, reason: Str) {
+// Covers a whole row, if a save has failed.
+pub fn draw_save_failure(edit frame: Frame, row: Int, failure: Text?) {
+  reason = failure else return
   text = " The week wasn't saved: {reason}."
   frame.put(0, row, text.pad_end(screen_columns), ink(chalk, alarm, bold: true))
 }
