@@ -1,36 +1,42 @@
 // The first screen, which says how to play.
 import extra/tui { Color, Frame }
+import unicode/wrapping
 import ./fruit { Portrait }
 import ./memory { Impression }
-import ./paint { centered, chalk, faint, green, ink, night, wood, yellow }
+import ./paint { centered, chalk, faint, green, ink, night, screen_columns, wood, yellow }
 import ./pile { Pile }
 import ./records { Records }
-import ./week { Week }
+import ./seller { Wariness }
+import ./week { Week, Weekday }
 import ./widgets { draw_keys }
 import ./words
 
-const introduction = [
+const introduction: List<Text> = [
   "You are a monkey. Whenever a customer distracts the fruit seller, you have a",
   "few seconds to rob her stall and make it look the way that she remembers it.",
 ]
 
-const rules = [
+const rules: List<Text> = [
   "She looks from one corner. She can't see the corner across from her, or behind",
   "a taller pile. Fruit that she would notice is red, but you don't turn red.",
   "Each difference that she notices is a doubt, and draws her to that corner.",
 ]
 
-const single_day_rule = "Five doubts, or one sight of you, and she takes back half of your stash."
+const single_day_rule = "{capitalized(Wariness {}.patience)} doubts, or one sight of you, and she "
+  + "takes back half of your stash."
 
-const wariness_rules = [
-  "Yesterday's doubts draw her too. Five doubts (four from Wednesday, three on",
-  "Friday), or one sight of you, and she takes back half of that day's stash.",
-]
+const wariness_rules = wrapped(
+  "Yesterday's doubts draw her too. {capitalized(Weekday.monday.patience)} doubts "
+    + "({later_limits()}), or one sight of you, and she takes back half of that day's stash."
+)
 
-const supper_rules = [
-  "Each haul goes into the larder. The troop eats 15, 20, 25, 30 and then 35, and",
-  "the rest keeps. Five full suppers win the week, and one short supper loses it.",
-]
+const supper_rules = wrapped(
+  "Each haul goes into the larder. The troop eats {suppers()}, and the rest keeps. "
+    + "{capitalized(Weekday.all.size)} full suppers win the week, and one short supper loses it."
+)
+
+const invitation =
+  "Run with --week to feed a troop for {words.number(Weekday.all.size)} days, and win or lose."
 
 const first_keys = "↓ drops you onto the stall. Space dives under the awning, from anywhere."
 
@@ -51,24 +57,38 @@ const lessons = [
   },
 ]
 
-pub fn draw(edit frame: Frame, week: Week?, records: Records) {
-  if week is some(chosen) {
-    draw_opening(edit frame, name_row: 0, introduction_row: 1, floor: 8)
-    draw_lines(edit frame, 12, rules, faint)
-    draw_lines(edit frame, 15, wariness_rules, faint)
-    frame.put(1, 17, first_keys, ink(yellow))
-    frame.put(1, 19, heading(chosen), ink(green, bold: true))
-    draw_lines(edit frame, 20, supper_rules, chalk)
-    frame.put(1, 22, words.best_week(records, chosen.pace), ink(green))
-  } else {
-    draw_opening(edit frame, name_row: 1, introduction_row: 3, floor: 11)
-    draw_lines(edit frame, 16, rules, faint)
-    frame.put(1, 19, single_day_rule, ink(faint))
-    frame.put(1, 21, first_keys, ink(yellow))
-    frame.put(1, 22, "Run with --week to feed a troop for five days, and win or lose.", ink(green))
-  }
+// The row where each part starts. `floor` is the one that the lessons' piles stand on. A week has
+// more to say, so its rows are closer together.
+table Rows   | logo: Int | introduction: Int | floor: Int | rules: Int | keys: Int | footer: Int {
+  single_day | 1         | 3                 | 11         | 16         | 21        | 22
+  week       | 0         | 1                 | 8          | 12         | 17        | 19
+}
 
+pub fn draw(edit frame: Frame, in_week: Week?, records: Records) {
+  if in_week is some(week) {
+    draw_instructions(edit frame, :week, wariness_rules)
+    draw_week(edit frame, Rows.week.footer, week, records)
+  } else {
+    draw_instructions(edit frame, :single_day, [single_day_rule])
+    frame.put(1, Rows.single_day.footer, invitation, ink(green))
+  }
+}
+
+fn draw_instructions(edit frame: Frame, rows: Rows, catch_rules: [Text]) {
+  logo = "N O T H I N G   M I S S I N G   H E R E"
+  centered(edit frame, 40, rows.logo, logo, ink(yellow, bold: true))
+  draw_lines(edit frame, rows.introduction, introduction, chalk)
+  draw_lessons(edit frame, rows.floor)
+  draw_lines(edit frame, rows.rules, rules, faint)
+  draw_lines(edit frame, rows.rules + rules.size, catch_rules, faint)
+  frame.put(1, rows.keys, first_keys, ink(yellow))
   draw_keys(edit frame, 23, [("Enter", "open the market"), ("Esc", "quit")])
+}
+
+fn draw_week(edit frame: Frame, top: Int, week: Week, records: Records) {
+  frame.put(1, top, heading(week), ink(green, bold: true))
+  draw_lines(edit frame, top + 1, supper_rules, chalk)
+  frame.put(1, top + 1 + supper_rules.size, words.best_week(records, week.pace), ink(green))
 }
 
 // Only a saved week has finished days before the title screen.
@@ -81,20 +101,11 @@ fn heading(week: Week) -> Text {
   "Week {week.seed} resumes on {weekday.title}, with its own number and {week.pace.title} pace."
 }
 
-fn draw_lines(edit frame: Frame, top: Int, lines: [Str], color: Color) {
+fn draw_lines(edit frame: Frame, top: Int, lines: [Text], color: Color) {
   for row, text in lines { frame.put(1, top + row, text, ink(color)) }
 }
 
-// The game's name, the introduction and the three lessons.
-fn draw_opening(edit frame: Frame, name_row: Int, introduction_row: Int, floor: Int) {
-  centered(
-    edit frame,
-    40,
-    name_row,
-    "N O T H I N G   M I S S I N G   H E R E",
-    ink(yellow, bold: true),
-  )
-  draw_lines(edit frame, introduction_row, introduction, chalk)
+fn draw_lessons(edit frame: Frame, floor: Int) {
   for at, lesson in lessons {
     middle = 14 + 26 * at
     remembered = Impression.of(Pile.full(3))
@@ -108,4 +119,33 @@ fn draw_opening(edit frame: Frame, name_row: Int, introduction_row: Int, floor: 
       centered(edit frame, middle, floor + 1 + row, text, ink(chalk))
     }
   }
+}
+
+// Such as "15, 20 and then 25".
+fn suppers() -> Text {
+  amounts = Weekday.all.map(weekday => "{weekday.supper}")
+  "{amounts[..amounts.size - 1].join(", ")} and then {amounts[amounts.size - 1]}"
+}
+
+// Each change in her patience after Monday, such as "four from Wednesday".
+fn later_limits() -> Text {
+  var limits = List<Text>()
+  for at, weekday in Weekday.all {
+    if at == 0 or weekday.patience == Weekday.all[at - 1].patience { continue }
+    when = if at == Weekday.all.size - 1 { "on" } else { "from" }
+    limits.push("{words.number(weekday.patience)} {when} {weekday.title}")
+  }
+
+  limits.join(", ")
+}
+
+// A number that begins a sentence.
+fn capitalized(count: Int) -> Text {
+  word = words.number(count)
+  word[..1].upper_ascii() + word[1..]
+}
+
+// The lines leave a column free at each edge of the screen.
+fn wrapped(text: Str) -> List<Text> {
+  wrapping.at_spaces(text, F64(screen_columns - 2), word => F64(word.char_count()))
 }

@@ -6,6 +6,8 @@ fn drawn(week: Week?, records: Records = Records.new()) -> Text {
   frame.text()
 }
 
+fn rows_of(screen: Str) -> List<Text> { screen.lines().map(line => Text(line.trim())) }
+
 test "it mentions the week, and explains it when it's chosen" {
   (single, week) = (drawn(none), drawn(week_of([])))
   expect single.contains("--week")
@@ -15,6 +17,25 @@ test "it mentions the week, and explains it when it's chosen" {
   for lines in [introduction[..], rules[..], wariness_rules[..], supper_rules[..]] {
     expect lines.all(line => week.contains(line))
   }
+}
+
+test "it spells out the limits and the suppers" {
+  expect rows_of(drawn(none))[19..=22] == [
+    "Five doubts, or one sight of you, and she takes back half of your stash.",
+    "",
+    "↓ drops you onto the stall. Space dives under the awning, from anywhere.",
+    "Run with --week to feed a troop for five days, and win or lose.",
+  ]
+  expect rows_of(drawn(week_of([])))[15..=22] == [
+    "Yesterday's doubts draw her too. Five doubts (four from Wednesday, three on",
+    "Friday), or one sight of you, and she takes back half of that day's stash.",
+    "↓ drops you onto the stall. Space dives under the awning, from anywhere.",
+    "",
+    "Week 23, Monday to Friday, at the normal pace.",
+    "Each haul goes into the larder. The troop eats 15, 20, 25, 30 and then 35, and",
+    "the rest keeps. Five full suppers win the week, and one short supper loses it.",
+    "No best week at the normal pace yet.",
+  ]
 }
 
 test "it says that a week is resumed, and shows only its own pace's best, however long the words" {

@@ -1,5 +1,5 @@
-// How the game puts its own things into words: a pile, a difference, a sale and a week's score. A
-// screen's headings and advice are with the code that draws it.
+// How the game words a number, a pile, a difference, a sale and a week's score. A screen's headings
+// and advice are with the code that draws it.
 import ./customers { Customer }
 import ./layout { PileId, corner_of, depth_of }
 import ./memory { Memory }
@@ -31,6 +31,13 @@ pub table label(change: Change) -> Str {
   :fewer_limes => "lime"
 }
 
+// The game spells out only these.
+pub fn number(count: Int) -> Str {
+  require 1 <= count <= 5
+
+  ["one", "two", "three", "four", "five"][count - 1]
+}
+
 pub fn pile_name(id: PileId) -> Text {
   corner = corner_of(id)
   "the {if depth_of(id, corner.side) == 0 { "outer" } else { "inner" }} {corner.title} pile"
@@ -53,7 +60,7 @@ pub fn describe(feature: Feature, piles: Piles, memory: Memory) -> Text {
 pub fn report_of_sale(customer: Customer, sale: Sale?) -> Text? {
   bought = sale else return if customer is :chef { "The chef bought nothing." } else { none }
   deed = if customer is :chef { "The chef bought" } else { "She has sold" }
-  "{deed} {if bought.count == 1 { "one" } else { "two" }} from {pile_name(bought.pile)}."
+  "{deed} {number(bought.count)} from {pile_name(bought.pile)}."
 }
 
 pub fn score(week: Week) -> Text {
