@@ -7,7 +7,7 @@ import ./layout { PileId, pile_count }
 import ./memory { Memory }
 import ./monkey { Direction, Spot, Trick, is_in_sight, is_restoring, scales }
 import ./pile { Count, Pile, Piles, bananas_on }
-import ./seller { Sale, Seller, Wariness, draw_lot, is_right_sale }
+import ./seller { Sale, Seller, Wariness, draw_lot, is_right_sale, visible_differences }
 import ./sight { Belief, Feature, look_alike, remembered_after_look, true_count, visibly_differs }
 import ./stall { Stall }
 
@@ -382,14 +382,10 @@ fn most_glaring(noticed: [Feature], expected: Memory, seen: Memory) -> Feature? 
 spec fn is_honest_look(before: Seller, after: Seller, piles: Piles, verdict: Verdict) -> Bool {
   verdict.expected == before.memory
     and after.doubts == before.doubts + verdict.noticed
-    and verdict.noticed == sight.all_features.filter(
-      feature => visibly_differs(piles, before.corner, feature, before.memory.belief(feature))
-    )
+    and verdict.noticed == visible_differences(before, piles)
     and every feature: Feature {
-      remembered = before.memory.belief(feature)
-      verdict.noticed.has(feature) == visibly_differs(piles, before.corner, feature, remembered)
-        and after.memory.belief(feature)
-          == remembered_after_look(piles, before.corner, feature, remembered)
+      after.memory.belief(feature)
+        == remembered_after_look(piles, before.corner, feature, before.memory.belief(feature))
     }
 }
 

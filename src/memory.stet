@@ -60,6 +60,7 @@ pub fn Memory.note(edit self, feature: Feature, seen: Sighting) {
 
 // Takes in what she sees of a feature from this corner.
 pub fn Memory.revise(edit self, piles: Piles, corner: Corner, feature: Feature) {
+  // These are for the prover, as steps toward the claim on `Seller.look`.
   claim @belief(feature)
     == remembered_after_look(piles, corner, feature, (old self).belief(feature))
 

@@ -32,50 +32,30 @@ pub fn Seller.new(piles: Piles, wariness: Wariness = Wariness {}) -> Seller {
 
 // What she would notice if she turned round now.
 pub fn Seller.differences(self, piles: Piles) -> List<Feature> {
-  claim every feature: Feature {
-    result.has(feature) == visibly_differs(piles, @corner, feature, @memory.belief(feature))
-  }
+  claim result == visible_differences(self, piles)
 
-  // The order is fixed, so it can't depend on anything that she doesn't see.
-  claim result == all_features.filter(
-    feature => visibly_differs(piles, @corner, feature, @memory.belief(feature))
-  )
-
-  prove every feature: Feature { all_features.has(feature) }
   all_features.filter(feature => shows_change(piles, @corner, feature, @memory.belief(feature)))
 }
 
 // She compares the stall with her memory, and then remembers it as it looks now. Returns what she
 // noticed.
 pub fn Seller.look(edit self, piles: Piles) -> List<Feature> {
-  claim every feature: Feature {
-    result.has(feature) == visibly_differs(piles, @corner, feature, (old @memory).belief(feature))
-  }
-
-  claim result == (old self).differences(piles)
+  // She notices just what visibly differs, and each is a doubt.
+  claim result == visible_differences(old self, piles)
   claim @doubts == old @doubts + result and @corner == old @corner
 
-  // She never accuses the monkey over something that's as she remembers it.
-  claim every feature in result { true_count(piles, feature) != (old @memory).recall(feature) }
-
-  // She learns what's visible. Of what she didn't notice, only a guess can change, and only
-  // downward.
-  claim every feature: Feature {
-    if is_visible(piles, @corner, feature) { @memory.recall(feature) == true_count(piles, feature) }
-  }
-
-  claim every feature: Feature {
-    (before, after) = ((old @memory).belief(feature), @memory.belief(feature))
-    result.has(feature) or after == before or (before.is_guess and after.count <= before.count)
-  }
-
-  // Of a pile that has sunk out of sight, she learns only that much.
+  // She learns what she sees, and of a pile that has sunk out of sight only that much.
   claim every feature: Feature {
     @memory.belief(feature)
       == remembered_after_look(piles, @corner, feature, (old @memory).belief(feature))
   }
 
-  // A new guess is lower than what she believed before, and never lower than the pile.
+  // She never accuses the monkey over something that's as she remembers it. This follows from the
+  // first claim, and stays to check `visibly_differs`.
+  claim every feature in result { true_count(piles, feature) != (old @memory).recall(feature) }
+
+  // A new guess is lower than what she believed before, and never lower than the pile. This follows
+  // from the claim on her memory, and stays because the prover needs it for a Day's claims.
   claim every feature: Feature {
     (before, after) = ((old @memory).belief(feature), @memory.belief(feature))
     if after != before and not is_visible(piles, @corner, feature) {
@@ -100,4 +80,12 @@ pub fn Seller.look(edit self, piles: Piles) -> List<Feature> {
 
   @doubts.extend(noticed)
   noticed
+}
+
+// The features that visibly differ from her memory. Their order is fixed, so it can't depend on
+// anything that she doesn't see.
+pub spec fn visible_differences(her: Seller, piles: Piles) -> [Feature] {
+  all_features.filter(
+    feature => visibly_differs(piles, her.corner, feature, her.memory.belief(feature))
+  )
 }

@@ -1,4 +1,6 @@
 // What can be seen of the stall from each corner.
+part sight_proofs
+
 import ./layout { Corner, PileId, Side, corner_of, depth_of, pile_at, pile_count, shelf_of }
 import ./pile { Count, Pile, Piles }
 
@@ -13,6 +15,9 @@ pub const all_features: List<Feature> = List.filled_by(pile_count * aspects.size
   pile: at / aspects.size,
   aspect: aspects[at % aspects.size],
 })
+
+// None is left out, so a claim about this list is about every feature.
+claim every feature: Feature { all_features.has(feature) }
 
 // What one look tells her about a feature. Of a pile behind a taller one, she can tell only that
 // it's lower than that.
@@ -208,52 +213,4 @@ pub spec fn look_alike(a: Piles, b: Piles, corner: Corner) -> Bool {
     is_visible(a, corner, feature) == is_visible(b, corner, feature)
       and if is_visible(a, corner, feature) { true_count(a, feature) == true_count(b, feature) }
   }
-}
-
-proof fn alike_in_view(a: Piles, b: Piles, corner: Corner, id: PileId) {
-  require look_alike(a, b, corner)
-
-  claim has_line_of_sight(a, corner, id) == has_line_of_sight(b, corner, id)
-  claim if has_line_of_sight(a, corner, id) { layers(a[id]) == layers(b[id]) }
-
-  spec height = Feature { pile: id, aspect: :height }
-  prove is_visible(a, corner, height) == is_visible(b, corner, height)
-}
-
-// Whatever hides a pile is itself in view, or behind something taller that is.
-proof fn alike_in_front(a: Piles, b: Piles, corner: Corner, id: PileId) {
-  require look_alike(a, b, corner), not is_in_blind_corner(corner, id)
-
-  claim tallest_in_front(a, corner, id) == tallest_in_front(b, corner, id)
-
-  prove every front: PileId {
-    has_line_of_sight(a, corner, front) == has_line_of_sight(b, corner, front)
-      and if has_line_of_sight(a, corner, front) { layers(a[front]) == layers(b[front]) }
-  } by {
-    alike_in_view(a, b, corner, front)
-  }
-}
-
-pub proof fn alike_to_her(
-  a: Piles,
-  b: Piles,
-  corner: Corner,
-  feature: Feature,
-  remembered: Belief,
-) {
-  require look_alike(a, b, corner)
-
-  claim visibly_differs(a, corner, feature, remembered)
-    == visibly_differs(b, corner, feature, remembered)
-  claim remembered_after_look(a, corner, feature, remembered)
-    == remembered_after_look(b, corner, feature, remembered)
-
-  if not is_in_blind_corner(corner, feature.pile) { alike_in_front(a, b, corner, feature.pile) }
-}
-
-// Nothing that the monkey does in her blind corner changes what she sees.
-pub proof fn blind_corner_is_safe(before: Piles, after: Piles, corner: Corner, feature: Feature) {
-  require every id in 0..8 { is_in_blind_corner(corner, id) or before[id] == after[id] }
-
-  claim sighting(before, corner, feature) == sighting(after, corner, feature)
 }
