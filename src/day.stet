@@ -65,9 +65,18 @@ pub type Day {
   // One for each look so far.
   pub readonly album: List<Snapshot> = [],
   rng: Rng,
-  // Each pile as it really was when she last saw it, or changed her mind about its height.
-  as_last_judged: ProofOnly<List<Pile>>,
+  // How high each pile really was when she last saw it, or changed her mind about its height.
+  judged_heights: ProofOnly<List<Count>>,
 }
+  // However a raid ends, she looks, and the monkey takes the consequences.
+  claim every method {
+    if (old @phase) is :distracted(_) and @phase is :watching(verdict) {
+      is_honest_look(old @seller, @seller, @stall.piles, verdict)
+        and is_right_giveaway(old @monkey, @seller, @stall.piles, verdict)
+        and is_right_settlement(old @stall, @stall, verdict)
+    }
+  }
+
   // The bananas that the stall accounts for are the ones that she set out in the morning.
   claim @stall.total == bananas_on(@morning)
   claim every method { @morning == old @morning }
@@ -86,7 +95,8 @@ pub type Day {
     if (old @phase) is :watching(_) and @phase is :watching(_) { @stall.piles == old @stall.piles }
   }
 
-  // Every raid begins with a fresh draw among her lots, whatever she has seen so far.
+  // Every raid begins with a fresh draw among her lots, whatever she has seen so far. She moves at
+  // no other time, so she stays in one corner for the whole of a raid.
   claim every method {
     if (old @phase) is :watching(_) and @phase is :distracted(_) {
       identical((@seller.corner, @rng), draw_lot((old @seller).lots(), old @rng))
@@ -95,12 +105,9 @@ pub type Day {
     }
   }
 
-  // She notices nothing behind her back, and stays in one corner for the whole of a raid.
+  // She notices nothing behind her back.
   claim every method {
     if @phase is :distracted(_) { @seller.doubts == old @seller.doubts }
-  }
-  claim every method {
-    if (old @phase) is :distracted(_) { @seller.corner == old @seller.corner }
   }
 
   // Her mind changes only as a raid begins, with a sale, or as it ends, with a look.
@@ -108,34 +115,26 @@ pub type Day {
     if (@phase is :watching(_)) == ((old @phase) is :watching(_)) { @seller == old @seller }
   }
 
-  // However a raid ends, she looks, and the monkey takes the consequences.
-  claim every method {
-    if (old @phase) is :distracted(_) and @phase is :watching(verdict) {
-      is_honest_look(old @seller, @seller, @stall.piles, verdict)
-        and is_right_giveaway(old @monkey, @seller, @stall.piles, verdict)
-        and is_right_settlement(old @stall, @stall, verdict)
-    }
-  }
-
-  // She knew each pile's height when she last judged it, or else guessed no lower than it was.
-  claim @as_last_judged.size == pile_count
-  claim every id: PileId {
-    remembered = @seller.memory.belief(Feature { pile: id, aspect: :height })
-    then = @as_last_judged[id].height()
-    if remembered.is_guess { then <= remembered.count } else { then == remembered.count }
-  }
-
-  // So she finds that a pile has sunk or grown only if it really has, since she last saw it or
+  // She finds that a pile has sunk or grown only if it really has, since she last saw it or
   // changed her mind about its height.
   claim every method {
     if (old @phase) is :distracted(_) and @phase is :watching(verdict) {
       every id: PileId {
-        (then, now) = ((old @as_last_judged)[id].height(), @stall.piles[id].height())
+        (then, now) = ((old @judged_heights)[id], @stall.piles[id].height())
         if verdict.noticed.has(Feature { pile: id, aspect: :height }) {
           if now < verdict.expected.piles[id].height.count { now < then } else { now > then }
         }
       }
     }
+  }
+
+  // She knew each pile's height when she last judged it, or else guessed no lower than it was. The
+  // prover needs this for the claim above.
+  claim @judged_heights.size == pile_count
+  claim every id: PileId {
+    remembered = @seller.memory.belief(Feature { pile: id, aspect: :height })
+    then = @judged_heights[id]
+    if remembered.is_guess { then <= remembered.count } else { then == remembered.count }
   }
 
   // She's just as wary all day.
@@ -187,7 +186,7 @@ pub fn Day.new(seed: Int, wariness: Wariness = Wariness {}) -> Day {
     morning: piles,
     queue,
     rng,
-    as_last_judged: proof_only(copy piles[..]),
+    judged_heights: proof_only(piles.map(pile => pile.height())),
   }
 }
 
@@ -344,7 +343,7 @@ fn Day.turn_round(edit self) {
 
   expected = @seller.memory
   noticed = @seller.look(@stall.piles)
-  @as_last_judged = proof_only(judged_at_look(@as_last_judged, @stall.piles, expected, @seller))
+  @judged_heights = proof_only(judged_at_look(@judged_heights, @stall.piles, expected, @seller))
 
   giveaway: Finding? = if @monkey is some(spot) and spot.is_exposed(@stall.piles, @seller.corner) {
     :monkey(spot)
@@ -377,6 +376,9 @@ fn most_glaring(noticed: [Feature], expected: Memory, seen: Memory) -> Feature? 
   noticed.max_by(feature => (seen.recall(feature) - expected.recall(feature)).abs())
 }
 
+// The rest says what a look should come to. It restates the code above on purpose, so that a slip
+// there can't change both.
+
 // The verdict lists just what differed visibly from her memory. Each is a doubt, and she remembers
 // no more than she saw.
 spec fn is_honest_look(before: Seller, after: Seller, piles: Piles, verdict: Verdict) -> Bool {
@@ -390,13 +392,18 @@ spec fn is_honest_look(before: Seller, after: Seller, piles: Piles, verdict: Ver
 }
 
 // A look judges a pile afresh if she sees it, or changes her mind about its height.
-spec fn judged_at_look(earlier: [Pile], piles: Piles, expected: Memory, her: Seller) -> List<Pile> {
+spec fn judged_at_look(
+  earlier: [Count],
+  piles: Piles,
+  expected: Memory,
+  her: Seller,
+) -> List<Count> {
   require earlier.size == pile_count
 
   List.filled_by(pile_count, id => {
     has_changed_her_mind = her.memory.piles[id].height.count != expected.piles[id].height.count
     is_judged = sight.has_line_of_sight(piles, her.corner, id) or has_changed_her_mind
-    if is_judged { piles[id] } else { earlier[id] }
+    if is_judged { piles[id].height() } else { earlier[id] }
   })
 }
 
