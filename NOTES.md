@@ -13,7 +13,7 @@ There are none.
 7. The hauls of a week's finished days always equal what the troop has eaten plus the larder. No day counts twice.
 8. A resumed week plays exactly as it would have from that morning if the player had never quit.
 9. Only what she noticed follows her into tomorrow. A theft that she never saw changes nothing that she does.
-10. The chef buys two bananas at most, from one bunch, and every other customer one at most. Each counts as sold.
+10. The chef buys two bananas at most, from one bunch. Every other customer gets just the sale of one that README.md describes. Each banana counts as sold.
 11. Saving never erases another game's unfinished week, or anyone's best week.
 12. The screen never says that it all looks right when a look at that moment would bring a doubt or catch the monkey.
 
